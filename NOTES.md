@@ -1,0 +1,22 @@
+# Notes
+
+## Open questions about the spec
+- **May an owner claim a key that others already offer?** The spec only says that a bundle that
+  clashes with an exclusive claim is refused. Here the claimant's bundle is refused too, since
+  accepting it would push aside bundles that were already accepted.
+- **Does a suspended owner keep its exclusive claims?** Here it does, and its ordinary entries still
+  stand in the way of a new claim. Otherwise resuming it could fail, or couldn't restore its place.
+- **Does a refused bundle come back when the owner in its way is withdrawn?** Here it doesn't. "What
+  would have been there without it" is read as being about the bundles that were accepted.
+
+## Rules that must always hold
+1. A key shows the value with the highest priority among the owners that aren't suspended, and the
+   latest registration breaks a tie.
+2. Withdrawing an owner leaves exactly what would have been there without it, and the other
+   accepted bundles as they were.
+3. Resuming an owner puts it back where it would be if it had never been suspended.
+4. Nobody shares a key that is claimed as exclusive.
+5. A bundle is accepted whole, or else refused with nothing changed.
+6. A change reports every key whose visible value changed, and no other.
+7. Every value that is registered on a key is either its winner or listed among its hidden
+   contenders.

@@ -1,0 +1,57 @@
+// Worked examples, which see the package as its users do.
+import withdrawable { Entry, Registry }
+
+type Icons = Registry<Text, Text, Text>
+
+fn entry(key: Str, value: Str, priority: Int = 0) -> Entry<Text, Text> {
+  Entry { key, value, priority }
+}
+
+test "a key that nobody offers shows nothing" {
+  icons = Icons.new()
+  expect icons.get("save") is none and icons.winner("save") is none
+}
+
+test "the highest priority wins, whenever it was registered" {
+  var icons = Icons.new()
+  expect icons.register("core", [entry("save", "disk")]) == ["save"]
+  expect icons.register("theme", [entry("save", "cloud", Int.max_value())]) == ["save"]
+  expect icons.register("fallback", [entry("save", "box", Int.min_value())]) == []
+  expect icons.get("save") == "cloud" and icons.winner("save")?.owner == "theme"
+}
+
+test "the latest registration breaks a tie" {
+  var icons = Icons.new()
+  _ = icons.register("core", [entry("save", "disk", 5)])
+  expect icons.register("theme", [entry("save", "cloud", 5)]) == ["save"]
+  expect icons.get("save") == "cloud"
+}
+
+test "changed keys come in the bundle's order, without those that lost" {
+  var icons = Icons.new()
+  _ = icons.register("core", [entry("cut", "scissors"), entry("open", "folder", 9)])
+  bundle = [entry("save", "cloud"), entry("open", "door"), entry("cut", "knife")].list()
+  expect icons.register("theme", bundle) == ["save", "cut"]
+}
+
+test "a new winner with an equal value isn't a change" {
+  var icons = Icons.new()
+  _ = icons.register("core", [entry("save", "disk")])
+  expect icons.register("theme", [entry("save", "disk", 1)]) == []
+  expect icons.winner("save")?.owner == "theme"
+}
+
+test "an owner has one bundle, even if that is empty" {
+  var icons = Icons.new()
+  expect icons.register("core", []) == []
+  expect icons.register("core", [entry("save", "disk")]) fails :already_registered
+  expect icons.get("save") is none
+}
+
+test "a bundle that names a key twice is refused whole" {
+  var icons = Icons.new()
+  bundle = [entry("open", "folder"), entry("save", "disk"), entry("save", "cloud", 1)].list()
+  expect icons.register("core", bundle) fails :repeated_key("save")
+  expect icons.get("open") is none
+  expect icons.register("core", [entry("open", "folder")]) == ["open"]
+}

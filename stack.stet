@@ -21,6 +21,19 @@ pub fn Stack.add(edit self, take contender: Contender<Owner, Value>) -> Bool {
   @makes_a_difference(at)
 }
 
+// Removes an owner's contender. Returns whether the visible value changed.
+pub fn Stack.remove(edit self, owner: Owner) -> Bool {
+  at = @position(owner)
+  is_change = @makes_a_difference(at)
+  _ = @contenders.remove(at)
+  is_change
+}
+
+fn Stack.position(self, owner: Owner) -> Int {
+  @contenders.find_where(contender => contender.owner == owner)
+    else panic("an owner is in the stack of each key in its bundle")
+}
+
 // Whether the visible value depends on the contender at this position being there.
 fn Stack.makes_a_difference(self, at: Int) -> Bool {
   if at > 0 { return false }

@@ -14,6 +14,9 @@ pub data Entry<K, Value> { key: K, value: Value, priority: Int = 0 }
 // Why a bundle was refused.
 pub type Refusal<K> = already_registered | repeated_key(K)
 
+// The owner was never accepted, or has been withdrawn.
+pub data UnknownOwner {}
+
 // What the registry remembers of an accepted bundle. Its values are in the stacks.
 type Registration<K> { keys: List<K> }
 
@@ -44,6 +47,20 @@ pub fn Registry.register(
   }
 
   @registrations.put(owner, Registration { keys })
+  changed
+}
+
+// Removes an owner and its bundle. Returns the keys whose visible value changed, in the bundle's
+// order.
+pub fn Registry.withdraw(edit self, owner: Owner) -> List<K> fails UnknownOwner {
+  registration = @registrations.swap_remove(owner) else fail UnknownOwner {}
+
+  var changed = List<K>()
+  for key in registration.keys {
+    if @stacks[key].remove(owner) { changed.push(key) }
+    if @stacks[key].contenders.is_empty() { _ = @stacks.swap_remove(key) }
+  }
+
   changed
 }
 

@@ -1,5 +1,5 @@
 // Worked examples, which see the package as its users do.
-import withdrawable { Entry, Registry }
+import withdrawable { Entry, Registry, UnknownOwner }
 
 type Icons = Registry<Text, Text, Text>
 
@@ -54,4 +54,46 @@ test "a bundle that names a key twice is refused whole" {
   expect icons.register("core", bundle) fails :repeated_key("save")
   expect icons.get("open") is none
   expect icons.register("core", [entry("open", "folder")]) == ["open"]
+}
+
+// Three owners tie on "save", so they rank "seasonal", "theme", "core".
+fn three_deep() -> Icons {
+  var icons = Icons.new()
+  _ = icons.register("core", [entry("save", "disk"), entry("open", "folder")])
+  _ = icons.register("theme", [entry("save", "cloud")])
+  _ = icons.register("seasonal", [entry("save", "pumpkin")])
+  icons
+}
+
+test "withdrawing the winner reveals the next in line" {
+  var icons = three_deep()
+  expect icons.withdraw("seasonal") == ["save"] and icons.get("save") == "cloud"
+  expect icons.withdraw("theme") == ["save"] and icons.get("save") == "disk"
+  expect icons.withdraw("core") == ["save", "open"] and icons.get("save") is none
+}
+
+test "a value that was withdrawn while hidden never comes back" {
+  var icons = three_deep()
+  expect icons.withdraw("theme") == [] and icons.get("save") == "pumpkin"
+  expect icons.withdraw("seasonal") == ["save"] and icons.get("save") == "disk"
+}
+
+test "revealing an equal value isn't a change" {
+  var icons = three_deep()
+  _ = icons.register("copycat", [entry("save", "pumpkin")])
+  expect icons.withdraw("copycat") == []
+}
+
+test "an owner that registers again is the latest" {
+  var icons = three_deep()
+  _ = icons.withdraw("core")
+  expect icons.register("core", [entry("save", "tape")]) == ["save"]
+  expect icons.get("save") == "tape" and icons.get("open") is none
+}
+
+test "only a registered owner can be withdrawn" {
+  var icons = three_deep()
+  expect icons.withdraw("stranger") fails UnknownOwner {}
+  _ = icons.withdraw("theme")
+  expect icons.withdraw("theme") fails UnknownOwner {}
 }

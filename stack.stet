@@ -1,17 +1,24 @@
 // The contenders for one key.
 
 // One owner's value for a key.
-pub data Contender<Owner, Value> { owner: Owner, value: Value, priority: Int }
+pub data Contender<Owner, Value> {
+  owner: Owner,
+  value: Value,
+  priority: Int,
+  is_suspended: Bool = false,
+}
 
 // The strongest contender comes first. That order is the only record of who registered when, so a
-// contender that has left the stack leaves no trace.
+// contender that has left the stack leaves no trace, and one that is suspended stays in its place.
 pub type Stack<Owner: Key + Owned, Value: Equal + Owned> {
   pub readonly contenders: List<Contender<Owner, Value>>,
 }
 
 pub fn Stack.new() -> Stack<Owner, Value> { Stack { contenders: [] } }
 
-pub fn Stack.winner(self) -> read Contender<Owner, Value>? { @contenders.first() }
+pub fn Stack.winner(self) -> read Contender<Owner, Value>? {
+  @contenders.first_where(contender => not contender.is_suspended)
+}
 
 // Adds the latest contender, ahead of any that have the same priority. Returns whether the visible
 // value changed.
@@ -24,9 +31,17 @@ pub fn Stack.add(edit self, take contender: Contender<Owner, Value>) -> Bool {
 // Removes an owner's contender. Returns whether the visible value changed.
 pub fn Stack.remove(edit self, owner: Owner) -> Bool {
   at = @position(owner)
-  is_change = @makes_a_difference(at)
+  is_change = not @contenders[at].is_suspended and @makes_a_difference(at)
   _ = @contenders.remove(at)
   is_change
+}
+
+// Suspends or resumes an owner's contender. Returns whether the visible value changed.
+pub fn Stack.set_suspended(edit self, owner: Owner, is_suspended: Bool) -> Bool {
+  at = @position(owner)
+  if @contenders[at].is_suspended == is_suspended { return false }
+  @contenders[at].is_suspended = is_suspended
+  @makes_a_difference(at)
 }
 
 fn Stack.position(self, owner: Owner) -> Int {
@@ -34,9 +49,10 @@ fn Stack.position(self, owner: Owner) -> Int {
     else panic("an owner is in the stack of each key in its bundle")
 }
 
-// Whether the visible value depends on the contender at this position being there.
+// Whether the key shows one value when the contender at this position takes part, and another or
+// none when it doesn't. Asking this saves copying the value from before a change.
 fn Stack.makes_a_difference(self, at: Int) -> Bool {
-  if at > 0 { return false }
-  runner_up = @contenders.get(1) else return true
+  if @contenders[..at].any(above => not above.is_suspended) { return false }
+  runner_up = @contenders[at + 1..].first_where(below => not below.is_suspended) else return true
   runner_up.value != @contenders[at].value
 }

@@ -17,8 +17,10 @@ pub type Refusal<K> = already_registered | repeated_key(K)
 // The owner was never accepted, or has been withdrawn.
 pub data UnknownOwner {}
 
+pub type Status = active | suspended
+
 // What the registry remembers of an accepted bundle. Its values are in the stacks.
-type Registration<K> { keys: List<K> }
+type Registration<K> { keys: List<K>, status: Status }
 
 pub type Registry<Owner: Key + Copy + Owned, K: Key + Copy + Owned, Value: Equal + Owned> {
   stacks: Map<K, Stack<Owner, Value>>,
@@ -46,7 +48,7 @@ pub fn Registry.register(
     keys.push(key)
   }
 
-  @registrations.put(owner, Registration { keys })
+  @registrations.put(owner, Registration { keys, status: :active })
   changed
 }
 
@@ -64,12 +66,39 @@ pub fn Registry.withdraw(edit self, owner: Owner) -> List<K> fails UnknownOwner 
   changed
 }
 
+// Hides an owner's values until it's resumed. Returns the keys whose visible value changed, in the
+// bundle's order. Suspending it a second time changes nothing.
+pub fn Registry.suspend(edit self, owner: Owner) -> List<K> fails UnknownOwner {
+  @set_status(owner, :suspended)
+}
+
+// Gives a suspended owner its original precedence again. Returns the keys whose visible value
+// changed, in the bundle's order. Resuming an active owner changes nothing.
+pub fn Registry.resume(edit self, owner: Owner) -> List<K> fails UnknownOwner {
+  @set_status(owner, :active)
+}
+
+// Returns none if the owner isn't registered.
+pub fn Registry.status(self, owner: Owner) -> Status? { @registrations.get(owner)?.status }
+
 // Returns the value that a key shows.
 pub fn Registry.get(self, key: K) -> read Value? { (try @winner(key)).value }
 
 // Returns the contender whose value a key shows.
 pub fn Registry.winner(self, key: K) -> read Contender<Owner, Value>? {
   (try @stacks.get(key)).winner()
+}
+
+fn Registry.set_status(edit self, owner: Owner, status: Status) -> List<K> fails UnknownOwner {
+  edit registration = @registrations.get(owner) else fail UnknownOwner {}
+  registration.status = status
+
+  var changed = List<K>()
+  for key in registration.keys {
+    if @stacks[key].set_suspended(owner, status == :suspended) { changed.push(key) }
+  }
+
+  changed
 }
 
 // Returns the first reason to refuse a bundle, if there is one.

@@ -91,9 +91,45 @@ test "an owner that registers again is the latest" {
   expect icons.get("save") == "tape" and icons.get("open") is none
 }
 
-test "only a registered owner can be withdrawn" {
+test "only a registered owner can be withdrawn, suspended or resumed" {
   var icons = three_deep()
-  expect icons.withdraw("stranger") fails UnknownOwner {}
   _ = icons.withdraw("theme")
-  expect icons.withdraw("theme") fails UnknownOwner {}
+  owner = each("stranger", "theme")
+  expect icons.status(owner) is none
+  expect icons.withdraw(owner) fails UnknownOwner {}
+  expect icons.suspend(owner) fails UnknownOwner {}
+  expect icons.resume(owner) fails UnknownOwner {}
+}
+
+test "a suspended owner's values are hidden until it's resumed" {
+  var icons = three_deep()
+  expect icons.suspend("seasonal") == ["save"] and icons.get("save") == "cloud"
+  expect icons.suspend("core") == ["open"] and icons.get("open") is none
+  expect icons.status("core") == :suspended and icons.status("theme") == :active
+  expect icons.resume("core") == ["open"] and icons.get("open") == "folder"
+  expect icons.resume("seasonal") == ["save"] and icons.get("save") == "pumpkin"
+}
+
+test "resuming isn't a new registration" {
+  var icons = three_deep()
+  _ = icons.suspend("seasonal")
+  _ = icons.register("newcomer", [entry("save", "star")])
+  expect icons.resume("seasonal") == [] and icons.get("save") == "star"
+  expect icons.withdraw("newcomer") == ["save"] and icons.get("save") == "pumpkin"
+}
+
+test "suspensions aren't counted" {
+  var icons = three_deep()
+  expect icons.resume("seasonal") == []
+  expect icons.suspend("seasonal") == ["save"]
+  expect icons.suspend("seasonal") == []
+  expect icons.resume("seasonal") == ["save"]
+}
+
+test "a suspended owner is still registered, and can be withdrawn" {
+  var icons = three_deep()
+  _ = icons.suspend("seasonal")
+  expect icons.register("seasonal", []) fails :already_registered
+  expect icons.withdraw("seasonal") == [] and icons.get("save") == "cloud"
+  expect icons.register("seasonal", [entry("save", "snow")]) == ["save"]
 }

@@ -20,6 +20,12 @@ pub fn Stack.winner(self) -> read Contender<Owner, Value>? {
   @contenders.first_where(contender => not contender.is_suspended)
 }
 
+// Returns every contender but the winner, strongest first.
+pub fn Stack.hidden<Owner: Copy, Value: Copy>(self) -> List<Contender<Owner, Value>> {
+  at = @contenders.find_where(contender => not contender.is_suspended) else return @contenders
+  @contenders[..at] + @contenders[at + 1..]
+}
+
 // Adds the latest contender, ahead of any that have the same priority. Returns whether the visible
 // value changed.
 pub fn Stack.add(edit self, take contender: Contender<Owner, Value>) -> Bool {

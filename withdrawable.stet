@@ -89,6 +89,22 @@ pub fn Registry.winner(self, key: K) -> read Contender<Owner, Value>? {
   (try @stacks.get(key)).winner()
 }
 
+// Returns a key's contenders other than its winner, strongest first. Those that are suspended are
+// listed too, and may rank above the winner.
+pub fn Registry.hidden<Owner, K, Value: Copy>(self, key: K) -> List<Contender<Owner, Value>> {
+  @stacks.get(key)?.hidden() else []
+}
+
+// Returns the keys that show a value, in no particular order.
+pub fn Registry.visible_keys(self) -> Set<K> {
+  var keys = Set<K>()
+  for key, stack in @stacks {
+    if stack.winner() is not none { keys.add(key) }
+  }
+
+  keys
+}
+
 fn Registry.set_status(edit self, owner: Owner, status: Status) -> List<K> fails UnknownOwner {
   edit registration = @registrations.get(owner) else fail UnknownOwner {}
   registration.status = status

@@ -1,5 +1,5 @@
 // Worked examples, which see the package as its users do.
-import withdrawable { Entry, Registry, UnknownOwner }
+import withdrawable { Contender, Entry, Registry, UnknownOwner }
 
 type Icons = Registry<Text, Text, Text>
 
@@ -132,4 +132,28 @@ test "a suspended owner is still registered, and can be withdrawn" {
   expect icons.register("seasonal", []) fails :already_registered
   expect icons.withdraw("seasonal") == [] and icons.get("save") == "cloud"
   expect icons.register("seasonal", [entry("save", "snow")]) == ["save"]
+}
+
+test "hidden contenders are listed in the order that they would be revealed" {
+  var icons = three_deep()
+  _ = icons.register("fallback", [entry("save", "box", -1)])
+  expect icons.hidden("save").map(contender => contender.owner) == ["theme", "core", "fallback"]
+  expect icons.hidden("open") == [] and icons.hidden("print") == []
+}
+
+test "suspended contenders are listed as hidden, in their places" {
+  var icons = three_deep()
+  _ = icons.suspend("seasonal")
+  expect icons.hidden("save") == [
+    Contender { owner: "seasonal", value: "pumpkin", priority: 0, is_suspended: true },
+    Contender { owner: "core", value: "disk", priority: 0 },
+  ]
+}
+
+test "a key isn't visible while all of its contenders are suspended" {
+  var icons = three_deep()
+  expect icons.visible_keys() == Set<Text>.of(["open", "save"])
+  _ = icons.suspend("core")
+  expect icons.visible_keys() == Set<Text>.of(["save"])
+  expect icons.hidden("open").map(contender => contender.value) == ["folder"]
 }

@@ -5,6 +5,7 @@ pub data Contender<Owner, Value> {
   owner: Owner,
   value: Value,
   priority: Int,
+  is_exclusive: Bool = false,
   is_suspended: Bool = false,
 }
 

@@ -1,5 +1,5 @@
 // Worked examples, which see the package as its users do.
-import withdrawable { Contender, Entry, Registry, UnknownOwner }
+import withdrawable { Contender, Entry, Refusal, Registry, UnknownOwner }
 
 type Icons = Registry<Text, Text, Text>
 
@@ -156,4 +156,49 @@ test "a key isn't visible while all of its contenders are suspended" {
   _ = icons.suspend("core")
   expect icons.visible_keys() == Set<Text>.of(["save"])
   expect icons.hidden("open").map(contender => contender.value) == ["folder"]
+}
+
+fn exclusive(key: Str, value: Str) -> Entry<Text, Text> { Entry { key, value, is_exclusive: true } }
+
+test "a bundle that offers a claimed key is refused whole, whatever its priority" {
+  var icons = three_deep()
+  expect icons.register("vault", [exclusive("lock", "padlock")]) == ["lock"]
+  rival = each(entry("lock", "key", 99), entry("lock", "key", -99), exclusive("lock", "key"))
+  expect icons.register("rival", [entry("save", "star"), rival]) fails :claimed("lock", "vault")
+  expect icons.get("save") == "pumpkin" and icons.status("rival") is none
+  expect icons.get("lock") == "padlock" and icons.hidden("lock") == []
+}
+
+test "a key that others offer can't be claimed" {
+  var icons = three_deep()
+  expect icons.register("vault", [exclusive("save", "safe")]) fails :in_use("save", "seasonal")
+  expect icons.get("save") == "pumpkin"
+}
+
+test "a suspended owner keeps its claims, and still stands in the way of others'" {
+  var icons = three_deep()
+  _ = icons.register("vault", [exclusive("lock", "padlock")])
+  expect icons.suspend("vault") == ["lock"] and icons.suspend("core") == ["open"]
+  expect icons.register("rival", [entry("lock", "key")]) fails :claimed("lock", "vault")
+  expect icons.register("rival", [exclusive("open", "door")]) fails :in_use("open", "core")
+  expect icons.resume("vault") == ["lock"]
+}
+
+test "withdrawing an owner frees its claims, but doesn't revive a refused bundle" {
+  var icons = Icons.new()
+  _ = icons.register("vault", [exclusive("lock", "padlock")])
+  expect icons.register("rival", [entry("lock", "key")]) fails :claimed("lock", "vault")
+  expect icons.withdraw("vault") == ["lock"] and icons.get("lock") is none
+  expect icons.register("rival", [exclusive("lock", "key")]) == ["lock"]
+}
+
+fn message(refusal: Refusal<Text, Text>) -> Text { "{refusal}" }
+
+test "a failure explains itself" {
+  expect message(:already_registered) == "the owner is already registered"
+  expect message(:repeated_key("save")) == "the bundle has more than one entry for save"
+  expect message(:claimed("lock", "vault")) == "vault has claimed lock as exclusive"
+  expect message(:in_use("save", "core"))
+    == "save can't be claimed as exclusive, since core offers it"
+  expect "{UnknownOwner {}}" == "the owner isn't registered"
 }

@@ -1,0 +1,175 @@
+// Compares the registry with a model that is written from the spec's words. The model keeps only
+// the accepted bundles, in the order they arrived, and works out each answer from scratch.
+import withdrawable { Contender, Entry, Refusal, Registry, Status }
+
+// With so few values, random steps often tie, clash and offer equal values.
+type Plugin = ann | bob | cat | dan | eve
+type Slot = save | open | quit
+type Small = Int where -1 <= it <= 1
+
+// One offer in eight is exclusive. With more, few bundles would get to stack.
+data Offer { key: Slot, value: Bool, priority: Small, coins: (Bool, Bool, Bool) }
+
+type Step =
+  | register_one(Plugin, Offer)
+  | register_two(Plugin, Offer, Offer)
+  | register_any(Plugin, List<Offer>)
+  | withdraw(Plugin)
+  | suspend(Plugin)
+  | resume(Plugin)
+
+type Slots = Registry<Plugin, Slot, Bool>
+type Bundle = List<Entry<Slot, Bool>>
+type Outcome = changed(List<Slot>) | refused(Refusal<Plugin, Slot>) | unknown_owner
+
+data Accepted { owner: Plugin, bundle: Bundle, status: Status }
+type Model { accepted: List<Accepted> = [] }
+
+fn Model.ranking(self, key: Slot) -> List<Contender<Plugin, Bool>> {
+  var latest_first = List<Contender<Plugin, Bool>>()
+  for _, accepted in reverse @accepted {
+    for entry in accepted.bundle.filter(entry => entry.key == key) {
+      latest_first.push(Contender {
+        owner: accepted.owner,
+        value: entry.value,
+        priority: entry.priority,
+        is_exclusive: entry.is_exclusive,
+        is_suspended: accepted.status == :suspended,
+      })
+    }
+  }
+
+  latest_first.sorted_by(contender => -contender.priority)  // The sort is stable.
+}
+
+fn Model.winner(self, key: Slot) -> Contender<Plugin, Bool>? {
+  @ranking(key).filter(contender => not contender.is_suspended).first()
+}
+
+fn Model.refusal(self, owner: Plugin, bundle: Bundle) -> Refusal<Plugin, Slot>? {
+  if @accepted.any(accepted => accepted.owner == owner) { return :already_registered }
+  for at, entry in bundle {
+    if bundle[..at].any(earlier => earlier.key == entry.key) { return :repeated_key(entry.key) }
+    for rival in @ranking(entry.key) {
+      if rival.is_exclusive { return :claimed(entry.key, rival.owner) }
+      if entry.is_exclusive { return :in_use(entry.key, rival.owner) }
+    }
+  }
+
+  none
+}
+
+fn Model.apply(edit self, step: Step) -> Outcome {
+  before = copy self
+  owner = owner_of(step)
+  match step {
+    :register_one(_, _) | :register_two(_, _, _) | :register_any(_, _) => {
+      if @refusal(owner, bundle_of(step)) is some(refusal) { return :refused(refusal) }
+      @accepted.push(Accepted { owner, bundle: bundle_of(step), status: :active })
+    }
+    :withdraw(_) | :suspend(_) | :resume(_) => {
+      at = @accepted.find_where(accepted => accepted.owner == owner) else return :unknown_owner
+      if step is :withdraw(_) {
+        _ = @accepted.remove(at)
+      } else {
+        @accepted[at].status = if step is :suspend(_) { :suspended } else { :active }
+      }
+    }
+  }
+
+  // Every key is compared, and not just the owner's.
+  changed = Slot.all.filter(key => @winner(key)?.value != before.winner(key)?.value)
+  own = (before.accepted + @accepted).first_where(accepted => accepted.owner == owner)
+    else panic("the owner was there before or after")
+
+  :changed(changed.sorted_by(key => own.bundle.find_where(entry => entry.key == key) else -1))
+}
+
+fn owner_of(step: Step) -> Plugin {
+  match step {
+    :register_one(owner, _) | :register_two(owner, _, _) | :register_any(owner, _) => owner
+    :withdraw(owner) | :suspend(owner) | :resume(owner) => owner
+  }
+}
+
+fn bundle_of(step: Step) -> Bundle {
+  offers: List<Offer> = match step {
+    :register_one(_, offer) => [offer]
+    :register_two(_, first, second) => [first, second]
+    :register_any(_, all) => all
+    :withdraw(_) | :suspend(_) | :resume(_) => []
+  }
+
+  offers.map(Offer { key, value, priority, coins } => {
+    Entry<Slot, Bool> { key, value, priority, is_exclusive: coins == (true, true, true) }
+  })
+}
+
+fn apply(edit registry: Slots, step: Step) -> Outcome {
+  match step {
+    :withdraw(owner) => :changed(registry.withdraw(owner) catch _ { return :unknown_owner })
+    :suspend(owner) => :changed(registry.suspend(owner) catch _ { return :unknown_owner })
+    :resume(owner) => :changed(registry.resume(owner) catch _ { return :unknown_owner })
+    else =>
+      :changed(registry.register(owner_of(step), bundle_of(step)) catch e { return :refused(e) })
+  }
+}
+
+test "every answer matches the model's" (steps: List<Step>) {
+  var registry = Slots.new(), model = Model {}
+  for step in steps {
+    expect apply(edit registry, step) == model.apply(step)
+    for key in Slot.all {
+      winner = model.winner(key)
+      expect registry.winner(key) == winner and registry.get(key) == winner?.value
+      expect registry.hidden(key) == model.ranking(key).filter(contender => contender != winner)
+      expect registry.visible_keys().has(key) == (winner is not none)
+    }
+
+    for owner in Plugin.all {
+      expect registry.status(owner) == model.accepted.first_where(it => it.owner == owner)?.status
+    }
+  }
+}
+
+test "withdrawing owners leaves what a history without them would have" (
+  steps: List<Step>,
+  leavers: List<Plugin>,
+) {
+  var registry = Slots.new(), without = Slots.new()
+  for step in steps {
+    is_accepted = apply(edit registry, step) is :changed(_)
+    if is_accepted and not leavers.has(owner_of(step)) {
+      expect apply(edit without, step) is :changed(_)
+    }
+  }
+
+  for owner in leavers {
+    if registry.status(owner) is not none { _ = registry.withdraw(owner) }
+  }
+
+  expect Slot.all.all(key => registry.winner(key) == without.winner(key))
+  expect Slot.all.all(key => registry.hidden(key) == without.hidden(key))
+  expect Plugin.all.all(owner => registry.status(owner) == without.status(owner))
+}
+
+// Random steps seldom build a deep stack, so this tries every one of four contenders.
+test "any change to any stack of four matches the model" {
+  var registry = Slots.new(), model = Model {}, steps = List<Step>()
+  owners = Plugin.all[..4]
+  for owner in owners {
+    priority: Small = if each(false, true) { 1 } else { 0 }
+    offer = Offer { key: :save, value: each(false, true), priority, coins: (false, false, false) }
+    steps.push(:register_one(owner, offer))
+    if each(false, true) { steps.push(:suspend(owner)) }
+  }
+
+  for step in steps { expect apply(edit registry, step) == model.apply(step) }
+  for owner in owners {
+    for step in [Step.withdraw(owner), Step.suspend(owner), Step.resume(owner)] {
+      var registry_after = copy registry, model_after = copy model
+      expect apply(edit registry_after, step) == model_after.apply(step)
+      expect registry_after.winner(:save) == model_after.winner(:save)
+    }
+  }
+}

@@ -14,10 +14,19 @@ pub data Contender<Owner, Value> {
 pub type Stack<Owner: Key + Owned, Value: Equal + Owned> {
   pub readonly contenders: List<Contender<Owner, Value>>,
 }
+  // Priorities never rise toward the bottom.
+  claim every i, lower in @contenders {
+    every j in 0..i { @contenders[j].priority >= lower.priority }
+  }
 
 pub fn Stack.new() -> Stack<Owner, Value> { Stack { contenders: [] } }
 
 pub fn Stack.winner(self) -> read Contender<Owner, Value>? {
+  // Nobody who takes part has a higher priority than the winner.
+  claim every rival in @contenders {
+    rival.is_suspended or (result is some(winner) and winner.priority >= rival.priority)
+  }
+
   @contenders.first_where(contender => not contender.is_suspended)
 }
 
@@ -30,13 +39,21 @@ pub fn Stack.hidden<Owner: Copy, Value: Copy>(self) -> List<Contender<Owner, Val
 // Adds the latest contender, ahead of any that have the same priority. Returns whether the visible
 // value changed.
 pub fn Stack.add(edit self, take contender: Contender<Owner, Value>) -> Bool {
+  proved require not contender.is_suspended
+
+  claim identical(@contenders, with_latest(old @contenders, old contender))
+  claim result == (shown(@contenders) != shown(old @contenders))
+
   at = @contenders.partition_point(other => other.priority > contender.priority)
+  proof splits_at(@contenders, at, contender.priority)
   @contenders.insert(at, contender)
   @makes_a_difference(at)
 }
 
 // Removes an owner's contender. Returns whether the visible value changed.
 pub fn Stack.remove(edit self, owner: Owner) -> Bool {
+  claim result == (shown(@contenders) != shown(old @contenders))
+
   at = @position(owner)
   is_change = not @contenders[at].is_suspended and @makes_a_difference(at)
   _ = @contenders.remove(at)
@@ -45,6 +62,8 @@ pub fn Stack.remove(edit self, owner: Owner) -> Bool {
 
 // Suspends or resumes an owner's contender. Returns whether the visible value changed.
 pub fn Stack.set_suspended(edit self, owner: Owner, is_suspended: Bool) -> Bool {
+  claim result == (shown(@contenders) != shown(old @contenders))
+
   at = @position(owner)
   if @contenders[at].is_suspended == is_suspended { return false }
   @contenders[at].is_suspended = is_suspended
@@ -62,4 +81,42 @@ fn Stack.makes_a_difference(self, at: Int) -> Bool {
   if @contenders[..at].any(above => not above.is_suspended) { return false }
   runner_up = @contenders[at + 1..].first_where(below => not below.is_suspended) else return true
   runner_up.value != @contenders[at].value
+}
+
+// The claims are written in terms of these definitions, which are never compiled. A ranking is one
+// key's contenders, strongest first.
+
+// The value of the first contender that isn't suspended.
+pub spec fn shown<Owner, Value>(ranking: [Contender<Owner, Value>]) -> Value? {
+  at = try ranking.find_where(contender => not contender.is_suspended)
+  ranking[at].value
+}
+
+// The latest contender ranks below those with a higher priority, and above all the others.
+pub spec fn with_latest<Owner, Value>(
+  ranking: [Contender<Owner, Value>],
+  latest: Contender<Owner, Value>,
+) -> [Contender<Owner, Value>] {
+  higher = ranking.filter(other => other.priority > latest.priority)
+  others = ranking.filter(other => other.priority <= latest.priority)
+  higher + [latest] + others
+}
+
+// Splitting a ranking by priority is the same as cutting it where the priorities cross that level.
+proof fn splits_at<Owner, Value>(ranking: [Contender<Owner, Value>], at: Int, priority: Int) {
+  require 0 <= at <= ranking.size
+  require every above in ranking[..at] { above.priority > priority }
+  require every below in ranking[at..] { below.priority <= priority }
+
+  claim identical(ranking.filter(other => other.priority > priority), ranking[..at])
+  claim identical(ranking.filter(other => other.priority <= priority), ranking[at..])
+
+  prove identical(ranking, ranking[..at] + ranking[at..])
+
+  filter_join(ranking[..at], ranking[at..], other => other.priority > priority)
+  filter_join(ranking[..at], ranking[at..], other => other.priority <= priority)
+  filter_all(ranking[..at], other => other.priority > priority)
+  filter_none(ranking[at..], other => other.priority > priority)
+  filter_none(ranking[..at], other => other.priority <= priority)
+  filter_all(ranking[at..], other => other.priority <= priority)
 }

@@ -52,6 +52,9 @@ pub fn Stack.add(edit self, take contender: Contender<Owner, Value>) -> Bool {
 
 // Removes an owner's contender. Returns whether the visible value changed.
 pub fn Stack.remove(edit self, owner: Owner) -> Bool {
+  proved require places_held(@contenders, owner) == 1
+
+  claim identical(@contenders, without(old @contenders, owner))
   claim result == (shown(@contenders) != shown(old @contenders))
 
   at = @position(owner)
@@ -62,6 +65,9 @@ pub fn Stack.remove(edit self, owner: Owner) -> Bool {
 
 // Suspends or resumes an owner's contender. Returns whether the visible value changed.
 pub fn Stack.set_suspended(edit self, owner: Owner, is_suspended: Bool) -> Bool {
+  proved require places_held(@contenders, owner) == 1
+
+  claim identical(@contenders, with_suspended(old @contenders, owner, is_suspended))
   claim result == (shown(@contenders) != shown(old @contenders))
 
   at = @position(owner)
@@ -93,13 +99,52 @@ pub spec fn shown<Owner, Value>(ranking: [Contender<Owner, Value>]) -> Value? {
 }
 
 // The latest contender ranks below those with a higher priority, and above all the others.
-pub spec fn with_latest<Owner, Value>(
+pub spec fn with_latest<Owner: Equal, Value>(
   ranking: [Contender<Owner, Value>],
   latest: Contender<Owner, Value>,
 ) -> [Contender<Owner, Value>] {
+  claim every owner: Owner {
+    places_held(result, owner) == places_held(ranking, owner) + places_held([latest], owner)
+  }
+
   higher = ranking.filter(other => other.priority > latest.priority)
   others = ranking.filter(other => other.priority <= latest.priority)
   higher + [latest] + others
+}
+
+pub spec fn without<Owner: Equal, Value>(
+  ranking: [Contender<Owner, Value>],
+  owner: Owner,
+) -> [Contender<Owner, Value>] {
+  claim every other: Owner {
+    places_held(result, other) == if other == owner { 0 } else { places_held(ranking, other) }
+  }
+
+  claim if places_held(ranking, owner) == 0 { identical(result, ranking) }
+
+  ranking.filter(contender => contender.owner != owner)
+}
+
+pub spec fn with_suspended<Owner: Equal, Value>(
+  ranking: [Contender<Owner, Value>],
+  owner: Owner,
+  is_suspended: Bool,
+) -> [Contender<Owner, Value>] {
+  claim every other: Owner { places_held(result, other) == places_held(ranking, other) }
+  claim if places_held(ranking, owner) == 0 { identical(result, ranking) }
+
+  ranking.map(contender => if contender.owner == owner {
+    Contender { ..contender, is_suspended }
+  } else {
+    contender
+  })
+}
+
+pub spec fn places_held<Owner: Equal, Value>(
+  ranking: [Contender<Owner, Value>],
+  owner: Owner,
+) -> Int {
+  ranking.count(contender => contender.owner == owner)
 }
 
 // Splitting a ranking by priority is the same as cutting it where the priorities cross that level.

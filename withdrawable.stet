@@ -3,7 +3,7 @@
 
 pub module
 
-import ./stack { Stack }
+import ./stack { Stack, places_held, shown, with_latest, with_suspended, without }
 
 // One owner's value for a key.
 pub type Contender<Owner, Value> = stack.Contender<Owner, Value>
@@ -48,6 +48,14 @@ pub type Registry<Owner: Key + Copy + Owned, K: Key + Copy + Owned, Value: Equal
   stacks: Map<K, Stack<Owner, Value>>,
   registrations: Map<Owner, Registration<K>>,
 }
+  // An owner contends once for each key in its bundle, and for no other.
+  claim every owner: Owner {
+    every key: K {
+      places_held(@ranking(key), owner) == @keys_of(owner).count_of(key)
+    }
+  }
+
+  claim every owner: Owner { has_no_repeats(@keys_of(owner)) }
 
 pub fn Registry.new() -> Registry<Owner, K, Value> {
   Registry { stacks: Map(), registrations: Map() }
@@ -60,16 +68,34 @@ pub fn Registry.register(
   take owner: Owner,
   take bundle: List<Entry<K, Value>>,
 ) -> List<K> fails Refusal<Owner, K> {
+  claim if fails { identical(self, old self) }
+  claim if succeeds {
+    every key: K {
+      identical(@ranking(key), with_bundle((old self).ranking(key), key, old owner, old bundle))
+    }
+  }
+
   if @refusal(owner, bundle) is some(refusal) { fail refusal }
 
   var keys = List<K>(), changed = List<K>()
-  for entry in take bundle {
+  for at, entry in take bundle {
+    invariant has_no_repeats(keys)
+    invariant identical(keys, (old bundle)[..at].map(done => done.key))
+    invariant every key: K {
+      identical(
+        ranking_in(@stacks, key),
+        with_bundle((old self).ranking(key), key, owner, (old bundle)[..at]),
+      )
+    }
+
     Entry { key, value, priority, is_exclusive } = take entry
+    prove not keys.has(key)
     contender = Contender { owner, value, priority, is_exclusive }
     if @stacks.get_or_insert(key, Stack()).add(contender) { changed.push(key) }
     keys.push(key)
   }
 
+  prove every key: K { keys.count_of(key) == entries_for(old bundle, key) }
   @registrations.put(owner, Registration { keys, status: :active })
   changed
 }
@@ -77,10 +103,30 @@ pub fn Registry.register(
 // Removes an owner and its bundle. Returns the keys whose visible value changed, in the bundle's
 // order.
 pub fn Registry.withdraw(edit self, owner: Owner) -> List<K> fails UnknownOwner {
+  claim if fails { identical(self, old self) }
+  claim if succeeds {
+    every key: K {
+      identical(@ranking(key), without((old self).ranking(key), owner))
+    }
+  }
+
   registration = @registrations.swap_remove(owner) else fail UnknownOwner {}
 
   var changed = List<K>()
-  for key in registration.keys {
+  for at, key in registration.keys {
+    invariant every other: K {
+      identical(
+        ranking_in(@stacks, other),
+        if registration.keys[..at].has(other) {
+          without((old self).ranking(other), owner)
+        } else {
+          (old self).ranking(other)
+        },
+      )
+    }
+
+    proof occurs_once(registration.keys, at)
+    prove places_held(ranking_in(@stacks, key), owner) == 1
     if @stacks[key].remove(owner) { changed.push(key) }
     if @stacks[key].contenders.is_empty() { _ = @stacks.swap_remove(key) }
   }
@@ -129,11 +175,31 @@ pub fn Registry.visible_keys(self) -> Set<K> {
 }
 
 fn Registry.set_status(edit self, owner: Owner, status: Status) -> List<K> fails UnknownOwner {
+  claim if fails { identical(self, old self) }
+  claim if succeeds {
+    every key: K {
+      identical(@ranking(key), with_suspended((old self).ranking(key), owner, status == :suspended))
+    }
+  }
+
   edit registration = @registrations.get(owner) else fail UnknownOwner {}
   registration.status = status
 
   var changed = List<K>()
-  for key in registration.keys {
+  for at, key in registration.keys {
+    invariant every other: K {
+      identical(
+        ranking_in(@stacks, other),
+        if registration.keys[..at].has(other) {
+          with_suspended((old self).ranking(other), owner, status == :suspended)
+        } else {
+          (old self).ranking(other)
+        },
+      )
+    }
+
+    proof occurs_once(registration.keys, at)
+    prove places_held(ranking_in(@stacks, key), owner) == 1
     if @stacks[key].set_suspended(owner, status == :suspended) { changed.push(key) }
   }
 
@@ -142,10 +208,15 @@ fn Registry.set_status(edit self, owner: Owner, status: Status) -> List<K> fails
 
 // Returns the first reason to refuse a bundle, if there is one.
 fn Registry.refusal(self, owner: Owner, bundle: [Entry<K, Value>]) -> Refusal<Owner, K>? {
+  claim if result is none { not @registrations.has(owner) and has_distinct_keys(bundle) }
+
   if @registrations.has(owner) { return :already_registered }
 
   var seen = Set<K>()
-  for entry in bundle {
+  for at, entry in bundle {
+    invariant has_distinct_keys(bundle[..at])
+    invariant every key: K { seen.has(key) == bundle[..at].any(done => done.key == key) }
+
     // Both entries would be equally recent, so a tie between them would have no winner.
     if not seen.add(entry.key) { return :repeated_key(entry.key) }
     if @clash(entry) is some(clash) { return clash }
@@ -161,4 +232,59 @@ fn Registry.clash(self, entry: Entry<K, Value>) -> Refusal<Owner, K>? {
   if rival.is_exclusive { return :claimed(entry.key, rival.owner) }
   if entry.is_exclusive { return :in_use(entry.key, rival.owner) }
   none
+}
+
+// The claims are written in terms of these definitions, which are never compiled.
+
+// All of a key's contenders, strongest first.
+pub spec fn Registry.ranking(self, key: K) -> [Contender<Owner, Value>] { ranking_in(@stacks, key) }
+
+spec fn ranking_in<Owner: Key + Owned, K: Key, Value: Equal + Owned>(
+  stacks: Map<K, Stack<Owner, Value>>,
+  key: K,
+) -> [Contender<Owner, Value>] {
+  if stacks.get(key) is some(found) { found.contenders } else { [] }
+}
+
+spec fn Registry.keys_of(self, owner: Owner) -> [K] {
+  if @registrations.get(owner) is some(registration) { registration.keys } else { [] }
+}
+
+spec fn has_no_repeats<K: Equal>(keys: [K]) -> Bool {
+  every key: K { keys.count_of(key) <= 1 }
+}
+
+pub spec fn has_distinct_keys<K: Equal, Value>(bundle: [Entry<K, Value>]) -> Bool {
+  every i in 0..bundle.size {
+    every j in 0..i { bundle[i].key != bundle[j].key }
+  }
+}
+
+spec fn entries_for<K: Equal, Value>(bundle: [Entry<K, Value>], key: K) -> Int {
+  bundle.count(entry => entry.key == key)
+}
+
+// A key's ranking once a bundle has been accepted.
+pub spec fn with_bundle<Owner: Equal, K: Equal, Value>(
+  ranking: [Contender<Owner, Value>],
+  key: K,
+  owner: Owner,
+  bundle: [Entry<K, Value>],
+) -> [Contender<Owner, Value>] {
+  spec added = min(entries_for(bundle, key), 1)
+
+  claim every other: Owner {
+    places_held(result, other)
+      == places_held(ranking, other) + if other == owner { added } else { 0 }
+  }
+
+  at = bundle.find_where(entry => entry.key == key) else return ranking
+  Entry { value, priority, is_exclusive, .. } = bundle[at]
+  with_latest(ranking, Contender { owner, value, priority, is_exclusive })
+}
+
+proof fn occurs_once<K: Equal>(keys: [K], at: Int) {
+  require 0 <= at < keys.size and keys.count_of(keys[at]) <= 1
+
+  claim keys.count_of(keys[at]) == 1 and not keys[..at].has(keys[at])
 }

@@ -57,6 +57,11 @@ pub type Registry<Owner: Key + Copy + Owned, K: Key + Copy + Owned, Value: Equal
 
   claim every owner: Owner { has_no_repeats(@keys_of(owner)) }
 
+  // A change that fails has no effect.
+  claim every method {
+    if fails { identical(self, old self) }
+  }
+
 pub fn Registry.new() -> Registry<Owner, K, Value> {
   Registry { stacks: Map(), registrations: Map() }
 }
@@ -68,17 +73,19 @@ pub fn Registry.register(
   take owner: Owner,
   take bundle: List<Entry<K, Value>>,
 ) -> List<K> fails Refusal<Owner, K> {
-  claim if fails { identical(self, old self) }
   claim if succeeds {
     every key: K {
       identical(@ranking(key), with_bundle((old self).ranking(key), key, old owner, old bundle))
     }
   }
 
+  claim if succeeds { lists_changes(result, old self, self) }
+
   if @refusal(owner, bundle) is some(refusal) { fail refusal }
 
   var keys = List<K>(), changed = List<K>()
   for at, entry in take bundle {
+    invariant lists_changes_in(changed, old @stacks, @stacks)
     invariant has_no_repeats(keys)
     invariant identical(keys, (old bundle)[..at].map(done => done.key))
     invariant every key: K {
@@ -103,17 +110,19 @@ pub fn Registry.register(
 // Removes an owner and its bundle. Returns the keys whose visible value changed, in the bundle's
 // order.
 pub fn Registry.withdraw(edit self, owner: Owner) -> List<K> fails UnknownOwner {
-  claim if fails { identical(self, old self) }
   claim if succeeds {
     every key: K {
       identical(@ranking(key), without((old self).ranking(key), owner))
     }
   }
 
+  claim if succeeds { lists_changes(result, old self, self) }
+
   registration = @registrations.swap_remove(owner) else fail UnknownOwner {}
 
   var changed = List<K>()
   for at, key in registration.keys {
+    invariant lists_changes_in(changed, old @stacks, @stacks)
     invariant every other: K {
       identical(
         ranking_in(@stacks, other),
@@ -138,12 +147,16 @@ pub fn Registry.withdraw(edit self, owner: Owner) -> List<K> fails UnknownOwner 
 // keys whose visible value changed, in the bundle's order. Suspending it a second time changes
 // nothing.
 pub fn Registry.suspend(edit self, owner: Owner) -> List<K> fails UnknownOwner {
+  claim if succeeds { lists_changes(result, old self, self) }
+
   @set_status(owner, :suspended)
 }
 
 // Gives a suspended owner its original precedence again. Returns the keys whose visible value
 // changed, in the bundle's order. Resuming an active owner changes nothing.
 pub fn Registry.resume(edit self, owner: Owner) -> List<K> fails UnknownOwner {
+  claim if succeeds { lists_changes(result, old self, self) }
+
   @set_status(owner, :active)
 }
 
@@ -151,7 +164,11 @@ pub fn Registry.resume(edit self, owner: Owner) -> List<K> fails UnknownOwner {
 pub fn Registry.status(self, owner: Owner) -> Status? { @registrations.get(owner)?.status }
 
 // Returns the value that a key shows.
-pub fn Registry.get(self, key: K) -> read Value? { (try @winner(key)).value }
+pub fn Registry.get(self, key: K) -> read Value? {
+  claim identical(result, shown(@ranking(key)))
+
+  (try @winner(key)).value
+}
 
 // Returns the contender whose value a key shows.
 pub fn Registry.winner(self, key: K) -> read Contender<Owner, Value>? {
@@ -175,18 +192,20 @@ pub fn Registry.visible_keys(self) -> Set<K> {
 }
 
 fn Registry.set_status(edit self, owner: Owner, status: Status) -> List<K> fails UnknownOwner {
-  claim if fails { identical(self, old self) }
   claim if succeeds {
     every key: K {
       identical(@ranking(key), with_suspended((old self).ranking(key), owner, status == :suspended))
     }
   }
 
+  claim if succeeds { lists_changes(result, old self, self) }
+
   edit registration = @registrations.get(owner) else fail UnknownOwner {}
   registration.status = status
 
   var changed = List<K>()
   for at, key in registration.keys {
+    invariant lists_changes_in(changed, old @stacks, @stacks)
     invariant every other: K {
       identical(
         ranking_in(@stacks, other),
@@ -244,6 +263,28 @@ spec fn ranking_in<Owner: Key + Owned, K: Key, Value: Equal + Owned>(
   key: K,
 ) -> [Contender<Owner, Value>] {
   if stacks.get(key) is some(found) { found.contenders } else { [] }
+}
+
+// Whether a list has exactly the keys whose visible value differs between two registries.
+pub spec fn lists_changes<Owner: Key + Copy + Owned, K: Key + Copy + Owned, Value: Equal + Owned>(
+  changed: [K],
+  before: Registry<Owner, K, Value>,
+  after: Registry<Owner, K, Value>,
+) -> Bool {
+  every key: K {
+    changed.has(key) == (shown(after.ranking(key)) != shown(before.ranking(key)))
+  }
+}
+
+// The same, for a registry that is partway through a change.
+spec fn lists_changes_in<Owner: Key + Owned, K: Key, Value: Equal + Owned>(
+  changed: [K],
+  before: Map<K, Stack<Owner, Value>>,
+  after: Map<K, Stack<Owner, Value>>,
+) -> Bool {
+  every key: K {
+    changed.has(key) == (shown(ranking_in(after, key)) != shown(ranking_in(before, key)))
+  }
 }
 
 spec fn Registry.keys_of(self, owner: Owner) -> [K] {

@@ -57,6 +57,9 @@ pub type Registry<Owner: Key + Copy + Owned, K: Key + Copy + Owned, Value: Equal
 
   claim every owner: Owner { has_no_repeats(@keys_of(owner)) }
 
+  // Nobody shares a key that is claimed as exclusive, even with an owner that is suspended.
+  claim every key: K { respects_claims(@ranking(key)) }
+
   // A change that fails has no effect.
   claim every method {
     if fails { identical(self, old self) }
@@ -73,6 +76,7 @@ pub fn Registry.register(
   take owner: Owner,
   take bundle: List<Entry<K, Value>>,
 ) -> List<K> fails Refusal<Owner, K> {
+  claim succeeds == (old self).accepts(old owner, old bundle)
   claim if succeeds {
     every key: K {
       identical(@ranking(key), with_bundle((old self).ranking(key), key, old owner, old bundle))
@@ -87,6 +91,7 @@ pub fn Registry.register(
   for at, entry in take bundle {
     invariant lists_changes_in(changed, old @stacks, @stacks)
     invariant has_no_repeats(keys)
+    invariant every key: K { respects_claims(ranking_in(@stacks, key)) }
     invariant identical(keys, (old bundle)[..at].map(done => done.key))
     invariant every key: K {
       identical(
@@ -227,13 +232,13 @@ fn Registry.set_status(edit self, owner: Owner, status: Status) -> List<K> fails
 
 // Returns the first reason to refuse a bundle, if there is one.
 fn Registry.refusal(self, owner: Owner, bundle: [Entry<K, Value>]) -> Refusal<Owner, K>? {
-  claim if result is none { not @registrations.has(owner) and has_distinct_keys(bundle) }
+  claim (result is none) == @accepts(owner, bundle)
 
   if @registrations.has(owner) { return :already_registered }
 
   var seen = Set<K>()
   for at, entry in bundle {
-    invariant has_distinct_keys(bundle[..at])
+    invariant @accepts(owner, bundle[..at])
     invariant every key: K { seen.has(key) == bundle[..at].any(done => done.key == key) }
 
     // Both entries would be equally recent, so a tie between them would have no winner.
@@ -246,6 +251,8 @@ fn Registry.refusal(self, owner: Owner, bundle: [Entry<K, Value>]) -> Refusal<Ow
 
 // Suspended contenders count here, so that resuming an owner can never cause a clash.
 fn Registry.clash(self, entry: Entry<K, Value>) -> Refusal<Owner, K>? {
+  claim (result is none) == has_room_for(@ranking(entry.key), entry)
+
   // An exclusive contender is alone in its stack, so only the first needs looking at.
   rival = try (try @stacks.get(entry.key)).contenders.first()
   if rival.is_exclusive { return :claimed(entry.key, rival.owner) }
@@ -295,7 +302,26 @@ spec fn has_no_repeats<K: Equal>(keys: [K]) -> Bool {
   every key: K { keys.count_of(key) <= 1 }
 }
 
-pub spec fn has_distinct_keys<K: Equal, Value>(bundle: [Entry<K, Value>]) -> Bool {
+pub spec fn Registry.accepts(self, owner: Owner, bundle: [Entry<K, Value>]) -> Bool {
+  @status(owner) is none
+    and has_distinct_keys(bundle)
+    and every entry in bundle { has_room_for(@ranking(entry.key), entry) }
+}
+
+spec fn has_room_for<Owner, K, Value>(
+  ranking: [Contender<Owner, Value>],
+  entry: Entry<K, Value>,
+) -> Bool {
+  every rival in ranking { not rival.is_exclusive and not entry.is_exclusive }
+}
+
+spec fn respects_claims<Owner, Value>(ranking: [Contender<Owner, Value>]) -> Bool {
+  every contender in ranking {
+    if contender.is_exclusive { ranking.size == 1 }
+  }
+}
+
+spec fn has_distinct_keys<K: Equal, Value>(bundle: [Entry<K, Value>]) -> Bool {
   every i in 0..bundle.size {
     every j in 0..i { bundle[i].key != bundle[j].key }
   }

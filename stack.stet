@@ -140,6 +140,19 @@ pub spec fn with_suspended<Owner: Equal, Value>(
   })
 }
 
+// Whether an owner's contenders are all suspended, or all active.
+pub spec fn is_marked<Owner: Equal, Value>(
+  ranking: [Contender<Owner, Value>],
+  owner: Owner,
+  is_suspended: Bool,
+) -> Bool {
+  claim if places_held(ranking, owner) == 0 { result }
+
+  every contender in ranking {
+    if contender.owner == owner { contender.is_suspended == is_suspended }
+  }
+}
+
 pub spec fn places_held<Owner: Equal, Value>(
   ranking: [Contender<Owner, Value>],
   owner: Owner,

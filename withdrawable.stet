@@ -3,7 +3,7 @@
 
 pub module
 
-import ./stack { Stack, places_held, shown, with_latest, with_suspended, without }
+import ./stack { Stack, is_marked, places_held, shown, with_latest, with_suspended, without }
 
 // One owner's value for a key.
 pub type Contender<Owner, Value> = stack.Contender<Owner, Value>
@@ -57,6 +57,13 @@ pub type Registry<Owner: Key + Copy + Owned, K: Key + Copy + Owned, Value: Equal
 
   claim every owner: Owner { has_no_repeats(@keys_of(owner)) }
 
+  // A contender is suspended exactly when its owner is.
+  claim every owner: Owner {
+    every key: K {
+      is_marked(@ranking(key), owner, @status(owner) == :suspended)
+    }
+  }
+
   // Nobody shares a key that is claimed as exclusive, even with an owner that is suspended.
   claim every key: K { respects_claims(@ranking(key)) }
 
@@ -66,6 +73,9 @@ pub type Registry<Owner: Key + Copy + Owned, K: Key + Copy + Owned, Value: Equal
   }
 
 pub fn Registry.new() -> Registry<Owner, K, Value> {
+  claim every key: K { result.ranking(key).size == 0 }
+  claim every owner: Owner { result.status(owner) is none }
+
   Registry { stacks: Map(), registrations: Map() }
 }
 
@@ -77,6 +87,7 @@ pub fn Registry.register(
   take bundle: List<Entry<K, Value>>,
 ) -> List<K> fails Refusal<Owner, K> {
   claim succeeds == (old self).accepts(old owner, old bundle)
+  claim if succeeds { @has_new_status(old self, old owner, :active) }
   claim if succeeds {
     every key: K {
       identical(@ranking(key), with_bundle((old self).ranking(key), key, old owner, old bundle))
@@ -115,6 +126,8 @@ pub fn Registry.register(
 // Removes an owner and its bundle. Returns the keys whose visible value changed, in the bundle's
 // order.
 pub fn Registry.withdraw(edit self, owner: Owner) -> List<K> fails UnknownOwner {
+  claim fails == ((old self).status(owner) is none)
+  claim if succeeds { @has_new_status(old self, owner, none) }
   claim if succeeds {
     every key: K {
       identical(@ranking(key), without((old self).ranking(key), owner))
@@ -152,6 +165,8 @@ pub fn Registry.withdraw(edit self, owner: Owner) -> List<K> fails UnknownOwner 
 // keys whose visible value changed, in the bundle's order. Suspending it a second time changes
 // nothing.
 pub fn Registry.suspend(edit self, owner: Owner) -> List<K> fails UnknownOwner {
+  claim fails == ((old self).status(owner) is none)
+  claim if succeeds { @differs_only_in_status(old self, owner, :suspended) }
   claim if succeeds { lists_changes(result, old self, self) }
 
   @set_status(owner, :suspended)
@@ -160,6 +175,8 @@ pub fn Registry.suspend(edit self, owner: Owner) -> List<K> fails UnknownOwner {
 // Gives a suspended owner its original precedence again. Returns the keys whose visible value
 // changed, in the bundle's order. Resuming an active owner changes nothing.
 pub fn Registry.resume(edit self, owner: Owner) -> List<K> fails UnknownOwner {
+  claim fails == ((old self).status(owner) is none)
+  claim if succeeds { @differs_only_in_status(old self, owner, :active) }
   claim if succeeds { lists_changes(result, old self, self) }
 
   @set_status(owner, :active)
@@ -177,17 +194,38 @@ pub fn Registry.get(self, key: K) -> read Value? {
 
 // Returns the contender whose value a key shows.
 pub fn Registry.winner(self, key: K) -> read Contender<Owner, Value>? {
+  claim identical(result, @ranking(key).first_where(contender => not contender.is_suspended))
+
+  // No active owner offers this key at a higher priority than the winner.
+  claim every rival in @ranking(key) {
+    if @status(rival.owner) == :active {
+      result is some(winner) and winner.priority >= rival.priority
+    }
+  }
+
+  claim if result is some(winner) { @status(winner.owner) == :active }
+
   (try @stacks.get(key)).winner()
 }
 
 // Returns a key's contenders other than its winner, strongest first. Those that are suspended are
 // listed too, and may rank above the winner.
 pub fn Registry.hidden<Owner, K, Value: Copy>(self, key: K) -> List<Contender<Owner, Value>> {
+  spec all = @ranking(key)
+
+  claim if all.find_where(contender => not contender.is_suspended) is some(at) {
+    identical(result, all.without(at))
+  } else {
+    identical(result, all)
+  }
+
   @stacks.get(key)?.hidden() else []
 }
 
 // Returns the keys that show a value, in no particular order.
 pub fn Registry.visible_keys(self) -> Set<K> {
+  claim every key: K { result.has(key) == (shown(@ranking(key)) is not none) }
+
   var keys = Set<K>()
   for key, stack in @stacks {
     if stack.winner() is not none { keys.add(key) }
@@ -197,12 +235,8 @@ pub fn Registry.visible_keys(self) -> Set<K> {
 }
 
 fn Registry.set_status(edit self, owner: Owner, status: Status) -> List<K> fails UnknownOwner {
-  claim if succeeds {
-    every key: K {
-      identical(@ranking(key), with_suspended((old self).ranking(key), owner, status == :suspended))
-    }
-  }
-
+  claim fails == ((old self).status(owner) is none)
+  claim if succeeds { @differs_only_in_status(old self, owner, status) }
   claim if succeeds { lists_changes(result, old self, self) }
 
   edit registration = @registrations.get(owner) else fail UnknownOwner {}
@@ -302,6 +336,30 @@ spec fn has_no_repeats<K: Equal>(keys: [K]) -> Bool {
   every key: K { keys.count_of(key) <= 1 }
 }
 
+// Whether one owner now has this status, and all the others have the ones they had before.
+pub spec fn Registry.has_new_status(
+  self,
+  before: Registry<Owner, K, Value>,
+  owner: Owner,
+  status: Status?,
+) -> Bool {
+  every other: Owner {
+    @status(other) == if other == owner { status } else { before.status(other) }
+  }
+}
+
+// Whether that is the only change, so that every contender is still in its place.
+pub spec fn Registry.differs_only_in_status(
+  self,
+  before: Registry<Owner, K, Value>,
+  owner: Owner,
+  status: Status,
+) -> Bool {
+  @has_new_status(before, owner, status) and every key: K {
+    identical(@ranking(key), with_suspended(before.ranking(key), owner, status == :suspended))
+  }
+}
+
 pub spec fn Registry.accepts(self, owner: Owner, bundle: [Entry<K, Value>]) -> Bool {
   @status(owner) is none
     and has_distinct_keys(bundle)
@@ -343,6 +401,14 @@ pub spec fn with_bundle<Owner: Equal, K: Equal, Value>(
   claim every other: Owner {
     places_held(result, other)
       == places_held(ranking, other) + if other == owner { added } else { 0 }
+  }
+
+  claim every other: Owner {
+    every is_suspended: Bool {
+      if is_marked(ranking, other, is_suspended) and (other != owner or not is_suspended) {
+        is_marked(result, other, is_suspended)
+      }
+    }
   }
 
   at = bundle.find_where(entry => entry.key == key) else return ranking

@@ -14,10 +14,7 @@ pub data Contender<Owner, Value> {
 pub type Stack<Owner: Key + Owned, Value: Equal + Owned> {
   pub readonly contenders: List<Contender<Owner, Value>>,
 }
-  // Priorities never rise toward the bottom.
-  claim every i, lower in @contenders {
-    every j in 0..i { @contenders[j].priority >= lower.priority }
-  }
+  claim is_ranked(@contenders)
 
 pub fn Stack.new() -> Stack<Owner, Value> { Stack { contenders: [] } }
 
@@ -91,6 +88,13 @@ fn Stack.makes_a_difference(self, at: Int) -> Bool {
 
 // The claims are written in terms of these definitions, which are never compiled. A ranking is one
 // key's contenders, strongest first.
+
+// Priorities never rise toward the bottom.
+pub spec fn is_ranked<Owner, Value>(ranking: [Contender<Owner, Value>]) -> Bool {
+  every i, lower in ranking {
+    every j in 0..i { ranking[j].priority >= lower.priority }
+  }
+}
 
 // The value of the first contender that isn't suspended.
 pub spec fn shown<Owner, Value>(ranking: [Contender<Owner, Value>]) -> Value? {

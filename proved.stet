@@ -1,0 +1,114 @@
+// Laws about whole histories of calls. This file is only here for its proofs, and the package's
+// users can't import it.
+part proofs/withdrawal
+
+import ./stack { Contender, is_ranked, with_latest, with_suspended, without }
+import ./withdrawable { Entry, Registry, with_bundle }
+
+pub type Plugins = Registry<Text, Text, Text>
+pub type Action = register(List<Entry<Text, Text>>) | withdraw | suspend | resume
+pub data Change { owner: Text, action: Action }
+
+// Returns two registries. One has been through the history, and then had an owner withdrawn. The
+// other has been through the accepted changes of everyone else, and has never heard of that owner.
+pub fn withdrawal_leaves_no_trace(history: [Change], leaver: Text) -> (Plugins, Plugins) {
+  claim are_alike(result.0, result.1)
+
+  var actual = Plugins.new(), never_joined = Plugins.new()
+  for change in history {
+    invariant lacks_only(never_joined, actual, leaver)
+
+    apply_unless_by(edit actual, edit never_joined, change, leaver)
+  }
+
+  _ = actual.withdraw(leaver) catch _ { return (actual, never_joined) }
+  (actual, never_joined)
+}
+
+// Applies a change, and repeats it on the smaller registry if it was accepted from another owner.
+fn apply_unless_by(edit actual: Plugins, edit smaller: Plugins, change: Change, leaver: Text) {
+  proved require lacks_only(smaller, actual, leaver)
+
+  claim lacks_only(smaller, actual, leaver)
+
+  spec before = actual
+  prove every key: Text {
+    identical(
+      without(after(before.ranking(key), key, change), leaver),
+      if change.owner == leaver {
+        without(before.ranking(key), leaver)
+      } else {
+        after(without(before.ranking(key), leaver), key, change)
+      },
+    )
+  } by {
+    leaving_commutes(before.ranking(key), key, change, leaver)
+  }
+
+  proof leaving_makes_room(smaller, actual, change, leaver)
+  if apply(edit actual, change) and change.owner != leaver { _ = apply(edit smaller, change) }
+}
+
+// Returns whether the change was accepted.
+fn apply(edit registry: Plugins, change: Change) -> Bool {
+  claim result == is_allowed(old registry, change)
+  claim if result {
+    every key: Text {
+      identical(registry.ranking(key), after((old registry).ranking(key), key, change))
+    }
+  } else {
+    identical(registry, old registry)
+  }
+
+  claim if result {
+    registry.has_new_status(old registry, change.owner, status_after(change.action))
+  }
+
+  match change.action {
+    :register(bundle) => _ = registry.register(change.owner, bundle) catch _ { return false }
+    :withdraw => _ = registry.withdraw(change.owner) catch _ { return false }
+    :suspend => _ = registry.suspend(change.owner) catch _ { return false }
+    :resume => _ = registry.resume(change.owner) catch _ { return false }
+  }
+
+  true
+}
+
+// Everything that can be read from a registry follows from its rankings and statuses.
+pub spec fn are_alike(a: Plugins, b: Plugins) -> Bool {
+  (every key: Text { identical(a.ranking(key), b.ranking(key)) })
+    and every owner: Text { a.status(owner) == b.status(owner) }
+}
+
+spec fn lacks_only(smaller: Plugins, larger: Plugins, owner: Text) -> Bool {
+  smaller.has_new_status(larger, owner, none) and every key: Text {
+    identical(smaller.ranking(key), without(larger.ranking(key), owner))
+  }
+}
+
+spec fn is_allowed(registry: Plugins, change: Change) -> Bool {
+  if change.action is :register(bundle) {
+    registry.accepts(change.owner, bundle)
+  } else {
+    registry.status(change.owner) is not none
+  }
+}
+
+spec fn status_after(action: Action) -> withdrawable.Status? {
+  match action {
+    :register(_) | :resume => :active
+    :suspend => :suspended
+    :withdraw => none
+  }
+}
+
+type Ranking = [Contender<Text, Text>]
+
+spec fn after(ranking: Ranking, key: Text, change: Change) -> Ranking {
+  match change.action {
+    :register(bundle) => with_bundle(ranking, key, change.owner, bundle)
+    :withdraw => without(ranking, change.owner)
+    :suspend => with_suspended(ranking, change.owner, true)
+    :resume => with_suspended(ranking, change.owner, false)
+  }
+}

@@ -1,8 +1,8 @@
 // Laws about whole histories of calls. This file is only here for its proofs, and the package's
 // users can't import it.
-part proofs/withdrawal
+part proofs/withdrawal, proofs/suspension
 
-import ./stack { Contender, is_ranked, with_latest, with_suspended, without }
+import ./stack { Contender, is_marked, is_ranked, with_latest, with_suspended, without }
 import ./withdrawable { Entry, Registry, with_bundle }
 
 pub type Plugins = Registry<Text, Text, Text>
@@ -47,6 +47,60 @@ fn apply_unless_by(edit actual: Plugins, edit smaller: Plugins, change: Change, 
 
   proof leaving_makes_room(smaller, actual, change, leaver)
   if apply(edit actual, change) and change.owner != leaver { _ = apply(edit smaller, change) }
+}
+
+// Returns two registries that began alike, and have been through the same changes by other owners.
+// In one of them, an owner was suspended before those changes and resumed after them.
+pub fn resuming_restores_precedence(
+  start: Plugins,
+  sleeper: Text,
+  history: [Change],
+) -> (Plugins, Plugins) {
+  require start.status(sleeper) == :active
+
+  claim succeeds and are_alike(result.0, result.1)
+
+  var actual = copy start, never_suspended = copy start
+  _ = actual.suspend(sleeper)
+  for change in history {
+    invariant never_suspended.status(sleeper) == :active
+    invariant actual.differs_only_in_status(never_suspended, sleeper, :suspended)
+
+    if change.owner != sleeper {
+      apply_to_both(edit actual, edit never_suspended, change, sleeper)
+    }
+  }
+
+  prove every key: Text {
+    identical(with_suspended(actual.ranking(key), sleeper, false), never_suspended.ranking(key))
+  } by {
+    resuming_undoes_suspending(never_suspended.ranking(key), sleeper)
+  }
+
+  _ = actual.resume(sleeper)
+  (actual, never_suspended)
+}
+
+fn apply_to_both(edit paused: Plugins, edit running: Plugins, change: Change, sleeper: Text) {
+  proved require change.owner != sleeper
+  proved require paused.differs_only_in_status(running, sleeper, :suspended)
+  proved require running.status(sleeper) == :active
+
+  claim paused.differs_only_in_status(running, sleeper, :suspended)
+  claim running.status(sleeper) == :active
+
+  proof suspending_makes_no_room(paused, running, change, sleeper)
+  prove every key: Text {
+    identical(
+      with_suspended(after(running.ranking(key), key, change), sleeper, true),
+      after(paused.ranking(key), key, change),
+    )
+  } by {
+    suspending_commutes(running.ranking(key), key, change, sleeper)
+  }
+
+  _ = apply(edit paused, change)
+  _ = apply(edit running, change)
 }
 
 // Returns whether the change was accepted.

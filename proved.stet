@@ -128,6 +128,15 @@ fn apply(edit registry: Plugins, change: Change) -> Bool {
   true
 }
 
+// Reads a registry in every way, so that those calls are proved for these types too.
+pub fn read_everything(registry: Plugins, key: Text, owner: Text) {
+  _ = registry.get(key)
+  _ = registry.winner(key)
+  _ = registry.hidden(key)
+  _ = registry.status(owner)
+  _ = registry.visible_keys()
+}
+
 // Everything that can be read from a registry follows from its rankings and statuses.
 pub spec fn are_alike(a: Plugins, b: Plugins) -> Bool {
   (every key: Text { identical(a.ranking(key), b.ranking(key)) })

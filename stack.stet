@@ -36,7 +36,7 @@ pub fn Stack.hidden<Owner: Copy, Value: Copy>(self) -> List<Contender<Owner, Val
 // Adds the latest contender, ahead of any that have the same priority. Returns whether the visible
 // value changed.
 pub fn Stack.add(edit self, take contender: Contender<Owner, Value>) -> Bool {
-  proved require not contender.is_suspended
+  require not contender.is_suspended
 
   claim identical(@contenders, with_latest(old @contenders, old contender))
   claim result == (shown(@contenders) != shown(old @contenders))
@@ -49,9 +49,10 @@ pub fn Stack.add(edit self, take contender: Contender<Owner, Value>) -> Bool {
 
 // Removes an owner's contender. Returns whether the visible value changed.
 pub fn Stack.remove(edit self, owner: Owner) -> Bool {
-  proved require places_held(@contenders, owner) == 1
+  claim if places_held(old @contenders, owner) == 1 {
+    identical(@contenders, without(old @contenders, owner))
+  }
 
-  claim identical(@contenders, without(old @contenders, owner))
   claim result == (shown(@contenders) != shown(old @contenders))
 
   at = @position(owner)
@@ -62,9 +63,10 @@ pub fn Stack.remove(edit self, owner: Owner) -> Bool {
 
 // Suspends or resumes an owner's contender. Returns whether the visible value changed.
 pub fn Stack.set_suspended(edit self, owner: Owner, is_suspended: Bool) -> Bool {
-  proved require places_held(@contenders, owner) == 1
+  claim if places_held(old @contenders, owner) == 1 {
+    identical(@contenders, with_suspended(old @contenders, owner, is_suspended))
+  }
 
-  claim identical(@contenders, with_suspended(old @contenders, owner, is_suspended))
   claim result == (shown(@contenders) != shown(old @contenders))
 
   at = @position(owner)
@@ -73,6 +75,8 @@ pub fn Stack.set_suspended(edit self, owner: Owner, is_suspended: Bool) -> Bool 
   @makes_a_difference(at)
 }
 
+// A `proved require` could rule out this panic, but then every importer would have to prove the
+// registry's claims again for its own types.
 fn Stack.position(self, owner: Owner) -> Int {
   @contenders.find_where(contender => contender.owner == owner)
     else panic("an owner is in the stack of each key in its bundle")
@@ -81,6 +85,8 @@ fn Stack.position(self, owner: Owner) -> Int {
 // Whether the key shows one value when the contender at this position takes part, and another or
 // none when it doesn't. Asking this saves copying the value from before a change.
 fn Stack.makes_a_difference(self, at: Int) -> Bool {
+  require 0 <= at < @contenders.size
+
   if @contenders[..at].any(above => not above.is_suspended) { return false }
   runner_up = @contenders[at + 1..].first_where(below => not below.is_suspended) else return true
   runner_up.value != @contenders[at].value

@@ -3,6 +3,9 @@
 
 pub module
 
+// A panic partway through a change would leave a bundle half applied.
+must only panic explicitly
+
 import ./stack { Stack, is_marked, places_held, shown, with_latest, with_suspended, without }
 
 // One owner's value for a key.

@@ -137,6 +137,18 @@ pub fn read_everything(registry: Plugins, key: Text, owner: Text) {
   _ = registry.visible_keys()
 }
 
+// Has the changes proved for floats too, which don't always equal themselves.
+pub fn change_floats(
+  edit registry: Registry<Int, Int, F64>,
+  owner: Int,
+  bundle: List<Entry<Int, F64>>,
+) {
+  _ = registry.register(owner, bundle)
+  _ = registry.suspend(owner)
+  _ = registry.resume(owner)
+  _ = registry.withdraw(owner)
+}
+
 // Everything that can be read from a registry follows from its rankings and statuses.
 pub spec fn are_alike(a: Plugins, b: Plugins) -> Bool {
   (every key: Text { identical(a.ranking(key), b.ranking(key)) })

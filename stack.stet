@@ -39,7 +39,7 @@ pub fn Stack.add(edit self, take contender: Contender<Owner, Value>) -> Bool {
   require not contender.is_suspended
 
   claim identical(@contenders, with_latest(old @contenders, old contender))
-  claim result == (shown(@contenders) != shown(old @contenders))
+  claim tells_change(result, old @contenders, @contenders)
 
   at = @contenders.partition_point(other => other.priority > contender.priority)
   proof splits_at(@contenders, at, contender.priority)
@@ -53,7 +53,7 @@ pub fn Stack.remove(edit self, owner: Owner) -> Bool {
     identical(@contenders, without(old @contenders, owner))
   }
 
-  claim result == (shown(@contenders) != shown(old @contenders))
+  claim tells_change(result, old @contenders, @contenders)
 
   at = @position(owner)
   is_change = not @contenders[at].is_suspended and @makes_a_difference(at)
@@ -67,7 +67,7 @@ pub fn Stack.set_suspended(edit self, owner: Owner, is_suspended: Bool) -> Bool 
     identical(@contenders, with_suspended(old @contenders, owner, is_suspended))
   }
 
-  claim result == (shown(@contenders) != shown(old @contenders))
+  claim tells_change(result, old @contenders, @contenders)
 
   at = @position(owner)
   if @contenders[at].is_suspended == is_suspended { return false }
@@ -108,6 +108,17 @@ pub spec fn shown<Owner, Value>(ranking: [Contender<Owner, Value>]) -> Value? {
   ranking[at].value
 }
 
+// Whether a flag is set exactly when the visible value has changed. This says nothing where the old
+// value, such as a NaN, doesn't equal itself, since it would then differ without being touched.
+pub spec fn tells_change<Owner, Value: Equal>(
+  flag: Bool,
+  before: [Contender<Owner, Value>],
+  after: [Contender<Owner, Value>],
+) -> Bool {
+  spec was = shown(before)
+  if was == was { flag == (shown(after) != was) } else { true }
+}
+
 // The latest contender ranks below those with a higher priority, and above all the others.
 pub spec fn with_latest<Owner: Equal, Value>(
   ranking: [Contender<Owner, Value>],
@@ -119,6 +130,15 @@ pub spec fn with_latest<Owner: Equal, Value>(
 
   higher = ranking.filter(other => other.priority > latest.priority)
   others = ranking.filter(other => other.priority <= latest.priority)
+  permutation_partition(
+    ranking,
+    other => other.priority > latest.priority,
+    other => other.priority <= latest.priority,
+  )
+  prove every owner: Owner {
+    places_held(higher + others, owner) == places_held(ranking, owner)
+  }
+
   higher + [latest] + others
 }
 

@@ -6,7 +6,9 @@ pub module
 // A panic partway through a change would leave a bundle half applied.
 must only panic explicitly
 
-import ./stack { Stack, is_marked, places_held, shown, with_latest, with_suspended, without }
+import ./stack {
+  Stack, is_marked, places_held, shown, tells_change, with_latest, with_suspended, without,
+}
 
 // One owner's value for a key.
 pub type Contender<Owner, Value> = stack.Contender<Owner, Value>
@@ -316,7 +318,7 @@ pub spec fn lists_changes<Owner: Key + Copy + Owned, K: Key + Copy + Owned, Valu
   after: Registry<Owner, K, Value>,
 ) -> Bool {
   every key: K {
-    changed.has(key) == (shown(after.ranking(key)) != shown(before.ranking(key)))
+    tells_change(changed.has(key), before.ranking(key), after.ranking(key))
   }
 }
 
@@ -327,7 +329,7 @@ spec fn lists_changes_in<Owner: Key + Owned, K: Key, Value: Equal + Owned>(
   after: Map<K, Stack<Owner, Value>>,
 ) -> Bool {
   every key: K {
-    changed.has(key) == (shown(ranking_in(after, key)) != shown(ranking_in(before, key)))
+    tells_change(changed.has(key), ranking_in(before, key), ranking_in(after, key))
   }
 }
 

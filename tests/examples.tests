@@ -202,3 +202,19 @@ test "a failure explains itself" {
     == "save can't be claimed as exclusive, since core offers it"
   expect "{UnknownOwner {}}" == "the owner isn't registered"
 }
+
+test "a NaN counts as changed when its winner changes, and only then" {
+  var gains = Registry<Text, Text, F64>.new()
+  not_a_number = Entry<Text, F64> { key: "gain", value: 0.0 / 0.0 }
+  expect gains.register("core", [not_a_number]) == ["gain"]
+  expect gains.register("mixer", [not_a_number]) == ["gain"]
+  expect gains.withdraw("core") == []
+}
+
+test "a value of none hides the others, and differs from having no value" {
+  var shortcuts = Registry<Text, Text, Char?>.new()
+  expect shortcuts.register("unbinder", [Entry { key: "save", value: none, priority: 1 }])
+    == ["save"]
+  expect shortcuts.register("core", [Entry { key: "save", value: 's' }]) == []
+  expect shortcuts.get("save") is some(none)
+}

@@ -3,7 +3,9 @@
 
 pub module
 
-// A panic partway through a change would leave a bundle half applied.
+// A panic partway through a change would leave a bundle half applied. The lookups that rely on
+// Registry's claims panic explicitly, or else an importer's release would have to prove those
+// again.
 must only panic explicitly
 
 import ./stack {
@@ -159,8 +161,9 @@ pub fn Registry.withdraw(edit self, owner: Owner) -> List<K> fails UnknownOwner 
 
     proof occurs_once(registration.keys, at)
     prove places_held(ranking_in(@stacks, key), owner) == 1
-    if @stacks[key].remove(owner) { changed.push(key) }
-    if @stacks[key].contenders.is_empty() { _ = @stacks.swap_remove(key) }
+    edit stack = @stacks.get(key) else panic("each key in an accepted bundle has a stack")
+    if stack.remove(owner) { changed.push(key) }
+    if stack.contenders.is_empty() { _ = @stacks.swap_remove(key) }
   }
 
   changed
@@ -263,7 +266,8 @@ fn Registry.set_status(edit self, owner: Owner, status: Status) -> List<K> fails
 
     proof occurs_once(registration.keys, at)
     prove places_held(ranking_in(@stacks, key), owner) == 1
-    if @stacks[key].set_suspended(owner, status == :suspended) { changed.push(key) }
+    edit stack = @stacks.get(key) else panic("each key in an accepted bundle has a stack")
+    if stack.set_suspended(owner, status == :suspended) { changed.push(key) }
   }
 
   changed

@@ -16,6 +16,7 @@ pub fn withdrawal_leaves_no_trace(history: [Change], leaver: Text) -> (Plugins, 
 
   var actual = Plugins.new(), never_joined = Plugins.new()
   for change in history {
+    // Filtering the leaver out of one registry gives the other, at every point in the history.
     invariant lacks_only(never_joined, actual, leaver)
 
     apply_unless_by(edit actual, edit never_joined, change, leaver)
@@ -63,8 +64,9 @@ pub fn resuming_restores_precedence(
   var actual = copy start, never_suspended = copy start
   _ = actual.suspend(sleeper)
   for change in history {
-    invariant never_suspended.status(sleeper) == :active
+    // The sleeper keeps its place in every ranking, at every point in the history.
     invariant actual.differs_only_in_status(never_suspended, sleeper, :suspended)
+    invariant never_suspended.status(sleeper) == :active
 
     if change.owner != sleeper {
       apply_to_both(edit actual, edit never_suspended, change, sleeper)

@@ -199,12 +199,6 @@ proof fn splits_at<Owner, Value>(ranking: [Contender<Owner, Value>], at: Int, pr
   claim identical(ranking.filter(other => other.priority > priority), ranking[..at])
   claim identical(ranking.filter(other => other.priority <= priority), ranking[at..])
 
-  prove identical(ranking, ranking[..at] + ranking[at..])
-
-  filter_join(ranking[..at], ranking[at..], other => other.priority > priority)
-  filter_join(ranking[..at], ranking[at..], other => other.priority <= priority)
   filter_all(ranking[..at], other => other.priority > priority)
   filter_none(ranking[at..], other => other.priority > priority)
-  filter_none(ranking[..at], other => other.priority <= priority)
-  filter_all(ranking[at..], other => other.priority <= priority)
 }

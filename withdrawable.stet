@@ -281,7 +281,6 @@ fn Registry.refusal(self, owner: Owner, bundle: [Entry<K, Value>]) -> Refusal<Ow
 
   var seen = Set<K>()
   for at, entry in bundle {
-    invariant @accepts(owner, bundle[..at])
     invariant every key: K { seen.has(key) == bundle[..at].any(done => done.key == key) }
 
     // Both entries would be equally recent, so a tie between them would have no winner.

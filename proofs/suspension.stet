@@ -11,13 +11,6 @@ proof fn suspending_makes_no_room(
   require change.owner != sleeper and paused.differs_only_in_status(running, sleeper, :suspended)
 
   claim is_allowed(paused, change) == is_allowed(running, change)
-
-  prove every key: Text { paused.ranking(key).size == running.ranking(key).size }
-  prove every key: Text {
-    every at, rival in running.ranking(key) {
-      paused.ranking(key)[at].is_exclusive == rival.is_exclusive
-    }
-  }
 }
 
 proof fn suspending_commutes(ranking: Ranking, key: Text, change: Change, sleeper: Text) {

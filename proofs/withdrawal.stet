@@ -9,8 +9,6 @@ proof fn leaving_makes_room(smaller: Plugins, larger: Plugins, change: Change, l
 
   prove every key: Text {
     every rival in smaller.ranking(key) { larger.ranking(key).has(rival) }
-  } by {
-    filter_is(larger.ranking(key), other => other.owner != leaver)
   }
 }
 
@@ -35,7 +33,6 @@ proof fn leaving_commutes(ranking: Ranking, key: Text, change: Change, leaver: T
 
   leaving_and_leaving(ranking, change.owner, leaver)
   leaving_and_suspending(ranking, change.owner, true, leaver)
-  leaving_and_suspending(ranking, change.owner, false, leaver)
 }
 
 proof fn leaving_and_joining(ranking: Ranking, latest: Contender<Text, Text>, leaver: Text) {
@@ -53,7 +50,6 @@ proof fn leaving_and_joining(ranking: Ranking, latest: Contender<Text, Text>, le
   halves_rejoin(ranking, latest.priority)
   leaving_and_halving(ranking, latest.priority, leaver)
   filter_join(higher, others, other => other.owner != leaver)
-  filter_join(higher, [latest], other => other.owner != leaver)
   filter_join(higher + [latest], others, other => other.owner != leaver)
 }
 

@@ -1,0 +1,113 @@
+// The terms that claims use for a ranking, which is one key's contenders, strongest first. None of
+// this is compiled.
+part of stack
+
+// Priorities never rise toward the bottom.
+pub spec fn is_ranked<Owner, Value>(ranking: [Contender<Owner, Value>]) -> Bool {
+  every i, lower in ranking {
+    every j in 0..i { ranking[j].priority >= lower.priority }
+  }
+}
+
+// The value of the first contender that isn't suspended.
+pub spec fn shown<Owner, Value>(ranking: [Contender<Owner, Value>]) -> Value? {
+  at = try ranking.find_where(contender => not contender.is_suspended)
+  ranking[at].value
+}
+
+// Whether a flag is set exactly when the visible value has changed. This says nothing where the old
+// value, such as a NaN, doesn't equal itself, since it would then differ without being touched.
+pub spec fn tells_change<Owner, Value: Equal>(
+  flag: Bool,
+  before: [Contender<Owner, Value>],
+  after: [Contender<Owner, Value>],
+) -> Bool {
+  spec was = shown(before)
+  if was == was { flag == (shown(after) != was) } else { true }
+}
+
+// The latest contender ranks below those with a higher priority, and above all the others.
+pub spec fn with_latest<Owner: Equal, Value>(
+  ranking: [Contender<Owner, Value>],
+  latest: Contender<Owner, Value>,
+) -> [Contender<Owner, Value>] {
+  claim every owner: Owner {
+    places_held(result, owner) == places_held(ranking, owner) + places_held([latest], owner)
+  }
+
+  higher = ranking.filter(other => other.priority > latest.priority)
+  others = ranking.filter(other => other.priority <= latest.priority)
+  permutation_partition(
+    ranking,
+    other => other.priority > latest.priority,
+    other => other.priority <= latest.priority,
+  )
+  prove every owner: Owner {
+    places_held(higher + others, owner) == places_held(ranking, owner)
+  }
+
+  higher + [latest] + others
+}
+
+// The others keep their order.
+pub spec fn without<Owner: Equal, Value>(
+  ranking: [Contender<Owner, Value>],
+  owner: Owner,
+) -> [Contender<Owner, Value>] {
+  claim every other: Owner {
+    places_held(result, other) == if other == owner { 0 } else { places_held(ranking, other) }
+  }
+
+  claim if places_held(ranking, owner) == 0 { identical(result, ranking) }
+
+  ranking.filter(contender => contender.owner != owner)
+}
+
+// Everyone keeps their place, and only the owner's flag changes.
+pub spec fn with_suspended<Owner: Equal, Value>(
+  ranking: [Contender<Owner, Value>],
+  owner: Owner,
+  is_suspended: Bool,
+) -> [Contender<Owner, Value>] {
+  claim every other: Owner { places_held(result, other) == places_held(ranking, other) }
+  claim if places_held(ranking, owner) == 0 { identical(result, ranking) }
+
+  ranking.map(contender => if contender.owner == owner {
+    Contender { ..contender, is_suspended }
+  } else {
+    contender
+  })
+}
+
+// Whether an owner's contenders are all suspended, or all active.
+pub spec fn is_marked<Owner: Equal, Value>(
+  ranking: [Contender<Owner, Value>],
+  owner: Owner,
+  is_suspended: Bool,
+) -> Bool {
+  claim if places_held(ranking, owner) == 0 { result }
+
+  every contender in ranking {
+    if contender.owner == owner { contender.is_suspended == is_suspended }
+  }
+}
+
+pub spec fn places_held<Owner: Equal, Value>(
+  ranking: [Contender<Owner, Value>],
+  owner: Owner,
+) -> Int {
+  ranking.count(contender => contender.owner == owner)
+}
+
+// Splitting a ranking by priority is the same as cutting it where the priorities cross that level.
+proof fn splits_at<Owner, Value>(ranking: [Contender<Owner, Value>], at: Int, priority: Int) {
+  require 0 <= at <= ranking.size
+  require every above in ranking[..at] { above.priority > priority }
+  require every below in ranking[at..] { below.priority <= priority }
+
+  claim identical(ranking.filter(other => other.priority > priority), ranking[..at])
+  claim identical(ranking.filter(other => other.priority <= priority), ranking[at..])
+
+  filter_all(ranking[..at], other => other.priority > priority)
+  filter_none(ranking[at..], other => other.priority > priority)
+}

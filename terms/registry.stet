@@ -1,0 +1,130 @@
+// The terms that claims use for a whole registry. None of this is compiled.
+part of withdrawable
+
+// All of a key's contenders, strongest first.
+pub spec fn Registry.ranking(self, key: K) -> [Contender<Owner, Value>] { ranking_in(@stacks, key) }
+
+spec fn ranking_in<Owner: Key + Owned, K: Key, Value: Equal + Owned>(
+  stacks: Map<K, Stack<Owner, Value>>,
+  key: K,
+) -> [Contender<Owner, Value>] {
+  if stacks.get(key) is some(found) { found.contenders } else { [] }
+}
+
+// Whether a list has exactly the keys whose visible value differs between two registries.
+pub spec fn lists_changes<Owner: Key + Copy + Owned, K: Key + Copy + Owned, Value: Equal + Owned>(
+  changed: [K],
+  before: Registry<Owner, K, Value>,
+  after: Registry<Owner, K, Value>,
+) -> Bool {
+  every key: K {
+    tells_change(changed.has(key), before.ranking(key), after.ranking(key))
+  }
+}
+
+// The same, for a registry that is partway through a change.
+spec fn lists_changes_in<Owner: Key + Owned, K: Key, Value: Equal + Owned>(
+  changed: [K],
+  before: Map<K, Stack<Owner, Value>>,
+  after: Map<K, Stack<Owner, Value>>,
+) -> Bool {
+  every key: K {
+    tells_change(changed.has(key), ranking_in(before, key), ranking_in(after, key))
+  }
+}
+
+spec fn Registry.keys_of(self, owner: Owner) -> [K] {
+  if @registrations.get(owner) is some(registration) { registration.keys } else { [] }
+}
+
+spec fn has_no_repeats<K: Equal>(keys: [K]) -> Bool {
+  every key: K { keys.count_of(key) <= 1 }
+}
+
+// Whether one owner now has this status, and all the others have the ones they had before.
+pub spec fn Registry.has_new_status(
+  self,
+  before: Registry<Owner, K, Value>,
+  owner: Owner,
+  status: Status?,
+) -> Bool {
+  every other: Owner {
+    @status(other) == if other == owner { status } else { before.status(other) }
+  }
+}
+
+// Whether that is the only change, so that every contender is still in its place.
+pub spec fn Registry.differs_only_in_status(
+  self,
+  before: Registry<Owner, K, Value>,
+  owner: Owner,
+  status: Status,
+) -> Bool {
+  @has_new_status(before, owner, status) and every key: K {
+    identical(@ranking(key), with_suspended(before.ranking(key), owner, status == :suspended))
+  }
+}
+
+// A bundle is accepted if its owner is new, it names no key twice, and none of its entries would
+// share a key with an exclusive claim, whether that is its own or another's.
+pub spec fn Registry.accepts(self, owner: Owner, bundle: [Entry<K, Value>]) -> Bool {
+  @status(owner) is none
+    and has_distinct_keys(bundle)
+    and every entry in bundle { has_room_for(@ranking(entry.key), entry) }
+}
+
+spec fn has_room_for<Owner, K, Value>(
+  ranking: [Contender<Owner, Value>],
+  entry: Entry<K, Value>,
+) -> Bool {
+  every rival in ranking { not rival.is_exclusive and not entry.is_exclusive }
+}
+
+spec fn respects_claims<Owner, Value>(ranking: [Contender<Owner, Value>]) -> Bool {
+  every contender in ranking {
+    if contender.is_exclusive { ranking.size == 1 }
+  }
+}
+
+spec fn has_distinct_keys<K: Equal, Value>(bundle: [Entry<K, Value>]) -> Bool {
+  every i in 0..bundle.size {
+    every j in 0..i { bundle[i].key != bundle[j].key }
+  }
+}
+
+spec fn entries_for<K: Equal, Value>(bundle: [Entry<K, Value>], key: K) -> Int {
+  bundle.count(entry => entry.key == key)
+}
+
+// A key's ranking once a bundle has been accepted.
+pub spec fn with_bundle<Owner: Equal, K: Equal, Value>(
+  ranking: [Contender<Owner, Value>],
+  key: K,
+  owner: Owner,
+  bundle: [Entry<K, Value>],
+) -> [Contender<Owner, Value>] {
+  spec added = min(entries_for(bundle, key), 1)
+
+  claim every other: Owner {
+    places_held(result, other)
+      == places_held(ranking, other) + if other == owner { added } else { 0 }
+  }
+
+  claim every other: Owner {
+    every is_suspended: Bool {
+      if is_marked(ranking, other, is_suspended) and (other != owner or not is_suspended) {
+        is_marked(result, other, is_suspended)
+      }
+    }
+  }
+
+  at = bundle.find_where(entry => entry.key == key) else return ranking
+  Entry { value, priority, is_exclusive, .. } = bundle[at]
+  with_latest(ranking, Contender { owner, value, priority, is_exclusive })
+}
+
+proof fn occurs_once<K: Equal>(keys: [K], at: Int) {
+  require 0 <= at < keys.size and keys.count_of(keys[at]) <= 1
+
+  claim keys.count_of(keys[at]) == 1 and not keys[..at].has(keys[at])
+}

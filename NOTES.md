@@ -20,3 +20,13 @@
 6. A change reports every key whose visible value changed, and no other.
 7. Every value that is registered on a key is either its winner or listed among its hidden
    contenders.
+
+## Other rules
+- Values are compared by `==`. A new winner with an equal value isn't reported as a change, and a NaN
+  that takes over from another NaN is.
+- Suspending a suspended owner, or resuming an active one, succeeds and changes nothing. One resume
+  undoes any number of suspensions.
+- An owner that is withdrawn and registers again counts as the latest, and starts out active.
+- A bundle may be empty, and its owner is registered all the same.
+- A priority is any Int, and is 0 if it's left out.
+- `:in_use` names the key's strongest contender.

@@ -151,6 +151,20 @@ pub fn change_floats(
   _ = registry.withdraw(owner)
 }
 
+pub data Gain { channel: Text, level: F64 }
+
+// The same for a record that holds a float.
+pub fn change_records(
+  edit registry: Registry<Text, Int, Gain>,
+  owner: Text,
+  bundle: List<Entry<Int, Gain>>,
+) {
+  _ = registry.register(owner, bundle)
+  _ = registry.suspend(owner)
+  _ = registry.resume(owner)
+  _ = registry.withdraw(owner)
+}
+
 // Everything that can be read from a registry follows from its rankings and statuses.
 pub spec fn are_alike(a: Plugins, b: Plugins) -> Bool {
   (every key: Text { identical(a.ranking(key), b.ranking(key)) })

@@ -41,7 +41,9 @@ pub fn Stack.add(edit self, take contender: Contender<Owner, Value>) -> Bool {
   require not contender.is_suspended
 
   claim identical(@contenders, with_latest(old @contenders, old contender))
-  claim tells_change(result, old @contenders, @contenders)
+  claim if places_held(old @contenders, old contender.owner) == 0 {
+    tells_change(result, old @contenders, @contenders)
+  }
 
   at = @contenders.partition_point(other => other.priority > contender.priority)
   proof splits_at(@contenders, at, contender.priority)
@@ -53,11 +55,11 @@ pub fn Stack.add(edit self, take contender: Contender<Owner, Value>) -> Bool {
 pub fn Stack.remove(edit self, owner: Owner) -> Bool {
   claim if places_held(old @contenders, owner) == 1 {
     identical(@contenders, without(old @contenders, owner))
+      and tells_change(result, old @contenders, @contenders)
   }
 
-  claim tells_change(result, old @contenders, @contenders)
-
   at = @position(owner)
+  proof leaves_from(@contenders, at)
   is_change = not @contenders[at].is_suspended and @makes_a_difference(at)
   _ = @contenders.remove(at)
   is_change
@@ -67,9 +69,8 @@ pub fn Stack.remove(edit self, owner: Owner) -> Bool {
 pub fn Stack.set_suspended(edit self, owner: Owner, is_suspended: Bool) -> Bool {
   claim if places_held(old @contenders, owner) == 1 {
     identical(@contenders, with_suspended(old @contenders, owner, is_suspended))
+      and tells_change(result, old @contenders, @contenders)
   }
-
-  claim tells_change(result, old @contenders, @contenders)
 
   at = @position(owner)
   if @contenders[at].is_suspended == is_suspended { return false }

@@ -15,15 +15,21 @@ pub spec fn shown<Owner, Value>(ranking: [Contender<Owner, Value>]) -> Value? {
   ranking[at].value
 }
 
-// Whether a flag is set exactly when the visible value has changed. This says nothing where the old
-// value, such as a NaN, doesn't equal itself, since it would then differ without being touched.
-pub spec fn tells_change<Owner, Value: Equal>(
+// The owner of that contender.
+pub spec fn shown_by<Owner, Value>(ranking: [Contender<Owner, Value>]) -> Owner? {
+  at = try ranking.find_where(contender => not contender.is_suspended)
+  ranking[at].owner
+}
+
+// Whether a flag is set exactly when the visible value has changed. A value such as a NaN differs
+// from itself without being touched, so it only counts as changed once its owner stops winning.
+pub spec fn tells_change<Owner: Equal, Value: Equal>(
   flag: Bool,
   before: [Contender<Owner, Value>],
   after: [Contender<Owner, Value>],
 ) -> Bool {
   spec was = shown(before)
-  if was == was { flag == (shown(after) != was) } else { true }
+  flag == (shown(after) != was and (was == was or shown_by(after) != shown_by(before)))
 }
 
 // The latest contender ranks below those with a higher priority, and above all the others.
@@ -110,4 +116,25 @@ proof fn splits_at<Owner, Value>(ranking: [Contender<Owner, Value>], at: Int, pr
 
   filter_all(ranking[..at], other => other.priority > priority)
   filter_none(ranking[at..], other => other.priority > priority)
+}
+
+// Filtering out an owner that holds one place is the same as removing that place.
+proof fn leaves_from<Owner: Equal, Value>(ranking: [Contender<Owner, Value>], at: Int) {
+  require 0 <= at < ranking.size
+
+  spec owner = ranking[at].owner
+
+  claim if places_held(ranking, owner) == 1 {
+    identical(without(ranking, owner), ranking[..at] + ranking[at + 1..])
+  }
+
+  if places_held(ranking, owner) == 1 {
+    above = ranking[..at]
+    below = ranking[at + 1..]
+    prove identical(ranking, above + [ranking[at]] + below)
+    prove places_held(above, owner) == 0 and places_held(below, owner) == 0
+    prove identical(without(above, owner), above) and identical(without(below, owner), below)
+    filter_join(above + [ranking[at]], below, other => other.owner != owner)
+    filter_join(above, [ranking[at]], other => other.owner != owner)
+  }
 }

@@ -42,7 +42,7 @@ pub fn Stack.add(edit self, take contender: Contender<Owner, Value>) -> Bool {
 
   claim identical(@contenders, with_latest(old @contenders, old contender))
   claim if places_held(old @contenders, old contender.owner) == 0 {
-    tells_change(result, old @contenders, @contenders)
+    result == shows_change(old @contenders, @contenders)
   }
 
   at = @contenders.partition_point(other => other.priority > contender.priority)
@@ -55,7 +55,7 @@ pub fn Stack.add(edit self, take contender: Contender<Owner, Value>) -> Bool {
 pub fn Stack.remove(edit self, owner: Owner) -> Bool {
   claim if places_held(old @contenders, owner) == 1 {
     identical(@contenders, without(old @contenders, owner))
-      and tells_change(result, old @contenders, @contenders)
+      and result == shows_change(old @contenders, @contenders)
   }
 
   at = @position(owner)
@@ -69,7 +69,7 @@ pub fn Stack.remove(edit self, owner: Owner) -> Bool {
 pub fn Stack.set_suspended(edit self, owner: Owner, is_suspended: Bool) -> Bool {
   claim if places_held(old @contenders, owner) == 1 {
     identical(@contenders, with_suspended(old @contenders, owner, is_suspended))
-      and tells_change(result, old @contenders, @contenders)
+      and result == shows_change(old @contenders, @contenders)
   }
 
   at = @position(owner)

@@ -11,7 +11,7 @@ part terms/registry
 must only panic explicitly
 
 import ./stack {
-  Stack, is_marked, places_held, shown, tells_change, with_latest, with_suspended, without,
+  Stack, is_marked, places_held, shown, shows_change, with_latest, with_suspended, without,
 }
 
 // One owner's value for a key.
@@ -103,13 +103,15 @@ pub fn Registry.register(
     }
   }
 
-  claim if succeeds { lists_changes(result, old self, self) }
+  claim if succeeds { @has_new_keys(old self, old owner, keys_in(old bundle)) }
+  claim if succeeds { lists_changes(result, keys_in(old bundle), old self, self) }
 
   if @refusal(owner, bundle) is some(refusal) { fail refusal }
 
   var keys = List<K>(), changed = List<K>()
   for at, entry in take bundle {
     invariant lists_changes_in(changed, old @stacks, @stacks)
+    invariant has_no_repeats(changed) and keeps_order(changed, keys)
     invariant has_no_repeats(keys)
     invariant every key: K { respects_claims(ranking_in(@stacks, key)) }
     invariant identical(keys, (old bundle)[..at].map(done => done.key))
@@ -122,6 +124,7 @@ pub fn Registry.register(
 
     Entry { key, value, priority, is_exclusive } = take entry
     prove not keys.has(key)
+    proof order_extends(changed, keys, key)
     contender = Contender { owner, value, priority, is_exclusive }
     if @stacks.get_or_insert(key, Stack()).add(contender) { changed.push(key) }
     keys.push(key)
@@ -143,13 +146,17 @@ pub fn Registry.withdraw(edit self, owner: Owner) -> List<K> fails UnknownOwner 
     }
   }
 
-  claim if succeeds { lists_changes(result, old self, self) }
+  claim if succeeds { @has_new_keys(old self, owner, []) }
+  claim if succeeds {
+    lists_changes(result, (old self).keys_of(owner), old self, self)
+  }
 
   registration = @registrations.swap_remove(owner) else fail UnknownOwner {}
 
   var changed = List<K>()
   for at, key in registration.keys {
     invariant lists_changes_in(changed, old @stacks, @stacks)
+    invariant has_no_repeats(changed) and keeps_order(changed, registration.keys[..at])
     invariant every other: K {
       identical(
         ranking_in(@stacks, other),
@@ -162,6 +169,7 @@ pub fn Registry.withdraw(edit self, owner: Owner) -> List<K> fails UnknownOwner 
     }
 
     proof occurs_once(registration.keys, at)
+    proof order_extends(changed, registration.keys[..at], key)
     prove places_held(ranking_in(@stacks, key), owner) == 1
     edit stack = @stacks.get(key) else panic("each key in an accepted bundle has a stack")
     if stack.remove(owner) { changed.push(key) }
@@ -177,7 +185,8 @@ pub fn Registry.withdraw(edit self, owner: Owner) -> List<K> fails UnknownOwner 
 pub fn Registry.suspend(edit self, owner: Owner) -> List<K> fails UnknownOwner {
   claim fails == ((old self).status(owner) is none)
   claim if succeeds { @differs_only_in_status(old self, owner, :suspended) }
-  claim if succeeds { lists_changes(result, old self, self) }
+  claim @has_new_keys(old self, owner, (old self).keys_of(owner))
+  claim if succeeds { lists_changes(result, @keys_of(owner), old self, self) }
 
   @set_status(owner, :suspended)
 }
@@ -187,7 +196,8 @@ pub fn Registry.suspend(edit self, owner: Owner) -> List<K> fails UnknownOwner {
 pub fn Registry.resume(edit self, owner: Owner) -> List<K> fails UnknownOwner {
   claim fails == ((old self).status(owner) is none)
   claim if succeeds { @differs_only_in_status(old self, owner, :active) }
-  claim if succeeds { lists_changes(result, old self, self) }
+  claim @has_new_keys(old self, owner, (old self).keys_of(owner))
+  claim if succeeds { lists_changes(result, @keys_of(owner), old self, self) }
 
   @set_status(owner, :active)
 }
@@ -247,7 +257,8 @@ pub fn Registry.visible_keys(self) -> Set<K> {
 fn Registry.set_status(edit self, owner: Owner, status: Status) -> List<K> fails UnknownOwner {
   claim fails == ((old self).status(owner) is none)
   claim if succeeds { @differs_only_in_status(old self, owner, status) }
-  claim if succeeds { lists_changes(result, old self, self) }
+  claim @has_new_keys(old self, owner, (old self).keys_of(owner))
+  claim if succeeds { lists_changes(result, @keys_of(owner), old self, self) }
 
   edit registration = @registrations.get(owner) else fail UnknownOwner {}
   registration.status = status
@@ -255,6 +266,7 @@ fn Registry.set_status(edit self, owner: Owner, status: Status) -> List<K> fails
   var changed = List<K>()
   for at, key in registration.keys {
     invariant lists_changes_in(changed, old @stacks, @stacks)
+    invariant has_no_repeats(changed) and keeps_order(changed, registration.keys[..at])
     invariant every other: K {
       identical(
         ranking_in(@stacks, other),
@@ -267,6 +279,7 @@ fn Registry.set_status(edit self, owner: Owner, status: Status) -> List<K> fails
     }
 
     proof occurs_once(registration.keys, at)
+    proof order_extends(changed, registration.keys[..at], key)
     prove places_held(ranking_in(@stacks, key), owner) == 1
     edit stack = @stacks.get(key) else panic("each key in an accepted bundle has a stack")
     if stack.set_suspended(owner, status == :suspended) { changed.push(key) }

@@ -21,15 +21,14 @@ pub spec fn shown_by<Owner, Value>(ranking: [Contender<Owner, Value>]) -> Owner?
   ranking[at].owner
 }
 
-// Whether a flag is set exactly when the visible value has changed. A value such as a NaN differs
-// from itself without being touched, so it only counts as changed once its owner stops winning.
-pub spec fn tells_change<Owner: Equal, Value: Equal>(
-  flag: Bool,
+// Whether the visible value has changed. A value such as a NaN differs from itself without being
+// touched, so it only counts as changed once its owner stops winning.
+pub spec fn shows_change<Owner: Equal, Value: Equal>(
   before: [Contender<Owner, Value>],
   after: [Contender<Owner, Value>],
 ) -> Bool {
   spec was = shown(before)
-  flag == (shown(after) != was and (was == was or shown_by(after) != shown_by(before)))
+  shown(after) != was and (was == was or shown_by(after) != shown_by(before))
 }
 
 // The latest contender ranks below those with a higher priority, and above all the others.

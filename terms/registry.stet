@@ -11,30 +11,54 @@ spec fn ranking_in<Owner: Key + Owned, K: Key, Value: Equal + Owned>(
   if stacks.get(key) is some(found) { found.contenders } else { [] }
 }
 
-// Whether a list has exactly the keys whose visible value differs between two registries.
+// Whether a list has exactly the keys whose visible value differs between two registries, each
+// once, and in the order of a bundle's keys.
 pub spec fn lists_changes<Owner: Key + Copy + Owned, K: Key + Copy + Owned, Value: Equal + Owned>(
   changed: [K],
+  order: [K],
   before: Registry<Owner, K, Value>,
   after: Registry<Owner, K, Value>,
 ) -> Bool {
-  every key: K {
-    tells_change(changed.has(key), before.ranking(key), after.ranking(key))
-  }
+  (every key: K {
+    changed.has(key) == shows_change(before.ranking(key), after.ranking(key))
+  })
+    and has_no_repeats(changed)
+    and keeps_order(changed, order)
 }
 
-// The same, for a registry that is partway through a change.
+// Whether a list has exactly the keys that have changed so far, partway through a change.
 spec fn lists_changes_in<Owner: Key + Owned, K: Key, Value: Equal + Owned>(
   changed: [K],
   before: Map<K, Stack<Owner, Value>>,
   after: Map<K, Stack<Owner, Value>>,
 ) -> Bool {
   every key: K {
-    tells_change(changed.has(key), ranking_in(before, key), ranking_in(after, key))
+    changed.has(key) == shows_change(ranking_in(before, key), ranking_in(after, key))
   }
 }
 
-spec fn Registry.keys_of(self, owner: Owner) -> [K] {
+// The keys of an owner's bundle, in the bundle's order.
+pub spec fn Registry.keys_of(self, owner: Owner) -> [K] {
   if @registrations.get(owner) is some(registration) { registration.keys } else { [] }
+}
+
+// Whether one owner's bundle now has these keys, and all the others have the ones they had before.
+pub spec fn Registry.has_new_keys(
+  self,
+  before: Registry<Owner, K, Value>,
+  owner: Owner,
+  keys: [K],
+) -> Bool {
+  every other: Owner {
+    identical(@keys_of(other), if other == owner { keys } else { before.keys_of(other) })
+  }
+}
+
+pub spec fn keys_in<K, Value>(bundle: [Entry<K, Value>]) -> [K] { bundle.map(entry => entry.key) }
+
+// Whether a list has only some of these keys, in their order.
+spec fn keeps_order<K: Equal>(chosen: [K], keys: [K]) -> Bool {
+  identical(chosen, keys.filter(key => chosen.has(key)))
 }
 
 spec fn has_no_repeats<K: Equal>(keys: [K]) -> Bool {
@@ -127,4 +151,17 @@ proof fn occurs_once<K: Equal>(keys: [K], at: Int) {
   require 0 <= at < keys.size and keys.count_of(keys[at]) <= 1
 
   claim keys.count_of(keys[at]) == 1 and not keys[..at].has(keys[at])
+}
+
+// A list stays in order whether or not it takes the next key.
+proof fn order_extends<K: Equal>(chosen: [K], done: [K], next: K) {
+  require keeps_order(chosen, done) and not done.has(next)
+
+  claim not chosen.has(next)
+  claim keeps_order(chosen, done + [next]) and keeps_order(chosen + [next], done + [next])
+
+  filter_is(done, key => chosen.has(key))
+  filter_same(done, key => chosen.has(key), key => (chosen + [next]).has(key))
+  filter_join(done, [next], key => chosen.has(key))
+  filter_join(done, [next], key => (chosen + [next]).has(key))
 }

@@ -96,6 +96,8 @@ pub fn Registry.register(
   take bundle: List<Entry<K, Value>>,
 ) -> List<K> fails Refusal<Owner, K> {
   claim succeeds == (old self).accepts(old owner, old bundle)
+  claim if fails reason { (old self).is_first_reason(reason, old owner, old bundle) }
+  claim if fails reason { (old self).blames_fairly(reason, old bundle) }
   claim if succeeds { @has_new_status(old self, old owner, :active) }
   claim if succeeds {
     every key: K {
@@ -291,12 +293,15 @@ fn Registry.set_status(edit self, owner: Owner, status: Status) -> List<K> fails
 // Returns the first reason to refuse a bundle, if there is one.
 fn Registry.refusal(self, owner: Owner, bundle: [Entry<K, Value>]) -> Refusal<Owner, K>? {
   claim (result is none) == @accepts(owner, bundle)
+  claim if result is some(reason) { @is_first_reason(reason, owner, bundle) }
+  claim if result is some(reason) { @blames_fairly(reason, bundle) }
 
   if @registrations.has(owner) { return :already_registered }
 
   var seen = Set<K>()
   for at, entry in bundle {
     invariant every key: K { seen.has(key) == bundle[..at].any(done => done.key == key) }
+    invariant @accepts(owner, bundle[..at])
 
     // Both entries would be equally recent, so a tie between them would have no winner.
     if not seen.add(entry.key) { return :repeated_key(entry.key) }
@@ -309,6 +314,8 @@ fn Registry.refusal(self, owner: Owner, bundle: [Entry<K, Value>]) -> Refusal<Ow
 // Suspended contenders count here, so that resuming an owner can never cause a clash.
 fn Registry.clash(self, entry: Entry<K, Value>) -> Refusal<Owner, K>? {
   claim (result is none) == has_room_for(@ranking(entry.key), entry)
+  claim result == clash_in(@ranking(entry.key), entry)
+  claim if result is some(reason) { @blames_fairly(reason, [entry]) }
 
   // An exclusive contender is alone in its stack, so only the first needs looking at.
   rival = try (try @stacks.get(entry.key)).contenders.first()

@@ -97,6 +97,54 @@ pub spec fn Registry.accepts(self, owner: Owner, bundle: [Entry<K, Value>]) -> B
     and every entry in bundle { has_room_for(@ranking(entry.key), entry) }
 }
 
+// Whether this is the first reason to refuse a bundle. The owner comes first, and then the earliest
+// entry that keeps the bundle from being accepted.
+pub spec fn Registry.is_first_reason(
+  self,
+  reason: Refusal<Owner, K>,
+  owner: Owner,
+  bundle: [Entry<K, Value>],
+) -> Bool {
+  if @status(owner) is not none { return reason is :already_registered }
+
+  any at, entry in bundle {
+    @accepts(owner, bundle[..at])
+      and if bundle[..at].any(earlier => earlier.key == entry.key) {
+        reason == :repeated_key(entry.key)
+      } else {
+        clash_in(@ranking(entry.key), entry) == reason
+      }
+  }
+}
+
+// A clash names whoever holds the key as exclusive, or else the key's strongest contender.
+spec fn clash_in<Owner, K, Value>(
+  ranking: [Contender<Owner, Value>],
+  entry: Entry<K, Value>,
+) -> Refusal<Owner, K>? {
+  if ranking.find_where(rival => rival.is_exclusive) is some(at) {
+    :claimed(entry.key, ranking[at].owner)
+  } else if entry.is_exclusive and ranking.size > 0 {
+    :in_use(entry.key, ranking[0].owner)
+  } else {
+    none
+  }
+}
+
+// Whether the owner that a clash blames really has the key in its bundle, as the refused one does.
+// Otherwise a user might withdraw a plug-in that was never in the way.
+pub spec fn Registry.blames_fairly(
+  self,
+  reason: Refusal<Owner, K>,
+  bundle: [Entry<K, Value>],
+) -> Bool {
+  match reason {
+    :claimed(key, rival) | :in_use(key, rival) =>
+      @keys_of(rival).has(key) and keys_in(bundle).has(key)
+    :already_registered | :repeated_key(_) => true
+  }
+}
+
 spec fn has_room_for<Owner, K, Value>(
   ranking: [Contender<Owner, Value>],
   entry: Entry<K, Value>,

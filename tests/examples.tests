@@ -175,6 +175,28 @@ test "a key that others offer can't be claimed" {
   expect icons.get("save") == "pumpkin"
 }
 
+test "a bundle with several faults is refused for the first" {
+  var icons = three_deep()
+  _ = icons.register("vault", [exclusive("lock", "padlock")])
+  free = entry("print", "page")
+  taken = entry("lock", "key")
+  greedy = exclusive("open", "door")
+  expect icons.register("core", [free, free, taken]) fails :already_registered
+  expect icons.register("rival", [free, free, taken]) fails :repeated_key("print")
+  expect icons.register("rival", [free, taken, free, greedy]) fails :claimed("lock", "vault")
+  expect icons.register("rival", [free, greedy, taken, free]) fails :in_use("open", "core")
+
+  // The second entry both repeats the key and claims one that is in use.
+  expect icons.register("rival", [entry("open", "door"), greedy]) fails :repeated_key("open")
+}
+
+test "a key that is in use names its strongest contender, even if that isn't the winner" {
+  var icons = three_deep()
+  _ = icons.register("fallback", [entry("save", "box", -1)])
+  _ = icons.suspend("seasonal")
+  expect icons.register("vault", [exclusive("save", "safe")]) fails :in_use("save", "seasonal")
+}
+
 test "a suspended owner keeps its claims, and still stands in the way of others'" {
   var icons = three_deep()
   _ = icons.register("vault", [exclusive("lock", "padlock")])

@@ -1,13 +1,68 @@
 // Laws about whole histories of calls. This file is only here for its proofs, and the package's
 // users can't import it.
-part proofs/withdrawal, proofs/suspension
+part terms/history, proofs/precedence, proofs/withdrawal, proofs/suspension
 
-import ./stack { Contender, is_marked, is_ranked, with_latest, with_suspended, without }
-import ./withdrawable { Entry, Registry, with_bundle }
+import ./stack {
+  Contender, is_marked, is_ranked, places_held, with_latest, with_suspended, without,
+}
+import ./withdrawable { Entry, Registry, Status, with_bundle }
 
 pub type Plugins = Registry<Text, Text, Text>
 pub type Action = register(List<Entry<Text, Text>>) | withdraw | suspend | resume
 pub data Change { owner: Text, action: Action }
+
+// Returns a registry that has been through a history, and the changes that it accepted.
+pub fn the_strongest_offer_wins(history: [Change]) -> (Plugins, List<Change>) {
+  // A winner is what an owner that isn't suspended registered for that key.
+  claim every key: Text {
+    if result.0.winner(key) is some(winner) {
+      offer(result.1, winner.owner, key) == winner and not winner.is_suspended
+    }
+  }
+
+  // It beats every other such offer, by a higher priority or else by a later registration.
+  claim every key: Text {
+    every owner: Text {
+      if offer(result.1, owner, key) is some(rival) and not rival.is_suspended {
+        result.0.winner(key) is some(winner) and (winner == rival or beats(result.1, winner, rival))
+      }
+    }
+  }
+
+  replay(history)
+}
+
+fn replay(history: [Change]) -> (Plugins, List<Change>) {
+  claim reflects(result.0, result.1)
+
+  var registry = Plugins.new(), accepted = List<Change>()
+  for change in history {
+    invariant reflects(registry, accepted)
+
+    apply_and_record(edit registry, edit accepted, change)
+  }
+
+  (registry, accepted)
+}
+
+fn apply_and_record(edit registry: Plugins, edit accepted: List<Change>, change: Change) {
+  proved require reflects(registry, accepted)
+
+  claim reflects(registry, accepted)
+  claim accepted
+    == if is_allowed(old registry, change) { old accepted + [change] } else { old accepted }
+
+  proof history_extends(accepted, change)
+  prove every key: Text {
+    if is_allowed(registry, change) {
+      ranks_offers(accepted + [change], key, after(registry.ranking(key), key, change))
+    }
+  } by {
+    ranking_follows(accepted, change, key, registry.ranking(key))
+  }
+
+  if apply(edit registry, change) { accepted.push(change) }
+}
 
 // Returns two registries. One has been through the history, and then had an owner withdrawn. The
 // other has been through the accepted changes of everyone else, and has never heard of that owner.
@@ -185,7 +240,7 @@ spec fn is_allowed(registry: Plugins, change: Change) -> Bool {
   }
 }
 
-spec fn status_after(action: Action) -> withdrawable.Status? {
+spec fn status_after(action: Action) -> Status? {
   match action {
     :register(_) | :resume => :active
     :suspend => :suspended

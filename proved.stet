@@ -5,7 +5,7 @@ part terms/history, proofs/precedence, proofs/withdrawal, proofs/suspension
 import ./stack {
   Contender, is_marked, is_ranked, places_held, with_latest, with_suspended, without,
 }
-import ./withdrawable { Entry, Registry, Status, with_bundle }
+import ./withdrawable { Entry, Registry, Status, keys_in, with_bundle }
 
 pub type Plugins = Registry<Text, Text, Text>
 pub type Action = register(List<Entry<Text, Text>>) | withdraw | suspend | resume
@@ -28,6 +28,30 @@ pub fn the_strongest_offer_wins(history: [Change]) -> (Plugins, List<Change>) {
       }
     }
   }
+
+  replay(history)
+}
+
+// Returns the same two things, for the laws about what each accepted bundle leaves in the registry.
+pub fn every_offer_is_kept(history: [Change]) -> (Plugins, List<Change>) {
+  // Each offer either wins or is hidden, and never both.
+  claim every key: Text {
+    every owner: Text {
+      if offer(result.1, owner, key) is some(offered) {
+        result.0.hidden(key).has(offered) == (result.0.winner(key) != offered)
+      }
+    }
+  }
+
+  // Nothing else is hidden, and the strongest comes first.
+  claim every key: Text {
+    are_offered(result.1, key, result.0.hidden(key))
+      and are_in_order(result.1, result.0.hidden(key))
+  }
+
+  // An owner has the status that its own calls gave it. Its keys, whose order a later change
+  // follows, are those of the bundle that it registered.
+  claim every owner: Text { knows_owner(result.0, result.1, owner) }
 
   replay(history)
 }
@@ -173,6 +197,7 @@ fn apply(edit registry: Plugins, change: Change) -> Bool {
 
   claim if result {
     registry.has_new_status(old registry, change.owner, status_after(change.action))
+      and registry.has_new_keys(old registry, change.owner, keys_after(old registry, change))
   }
 
   match change.action {
@@ -245,6 +270,14 @@ spec fn status_after(action: Action) -> Status? {
     :register(_) | :resume => :active
     :suspend => :suspended
     :withdraw => none
+  }
+}
+
+spec fn keys_after(registry: Plugins, change: Change) -> [Text] {
+  match change.action {
+    :register(bundle) => keys_in(bundle)
+    :suspend | :resume => registry.keys_of(change.owner)
+    :withdraw => []
   }
 }
 

@@ -51,9 +51,18 @@ pub spec fn are_in_order(accepted: [Change], ranking: Ranking) -> Bool {
   }
 }
 
+// Whether a registry has an owner's status, and the keys of its bundle in their order.
+pub spec fn knows_owner(registry: Plugins, accepted: [Change], owner: Text) -> Bool {
+  if standing(accepted, owner) is some(found) {
+    registry.status(owner) == found.status and registry.keys_of(owner) == keys_in(found.bundle)
+  } else {
+    registry.status(owner) is none
+  }
+}
+
 // Whether a registry holds what a history says, and nothing else.
 spec fn reflects(registry: Plugins, accepted: [Change]) -> Bool {
-  (every owner: Text { registry.status(owner) == standing(accepted, owner)?.status })
+  (every owner: Text { knows_owner(registry, accepted, owner) })
     and every key: Text { ranks_offers(accepted, key, registry.ranking(key)) }
 }
 

@@ -210,36 +210,25 @@ fn apply(edit registry: Plugins, change: Change) -> Bool {
   true
 }
 
-// Reads a registry in every way, so that those calls are proved for these types too.
-pub fn read_everything(registry: Plugins, key: Text, owner: Text) {
-  _ = registry.get(key)
-  _ = registry.winner(key)
-  _ = registry.hidden(key)
-  _ = registry.status(owner)
-  _ = registry.visible_keys()
-}
-
-// Has the changes proved for floats too, which don't always equal themselves.
-pub fn change_floats(
-  edit registry: Registry<Int, Int, F64>,
-  owner: Int,
-  bundle: List<Entry<Int, F64>>,
-) {
-  _ = registry.register(owner, bundle)
-  _ = registry.suspend(owner)
-  _ = registry.resume(owner)
-  _ = registry.withdraw(owner)
-}
-
 pub data Gain { channel: Text, level: F64 }
 
-// The same for a record that holds a float.
-pub fn change_records(
-  edit registry: Registry<Text, Int, Gain>,
-  owner: Text,
-  bundle: List<Entry<Int, Gain>>,
+// A generic function is only proved for the types that it's called with. Floats, and records that
+// hold them, are here because they don't always equal themselves.
+pub fn use_texts(owner: Text, entry: Entry<Text, Text>) { make_every_call(owner, entry) }
+pub fn use_floats(owner: Int, entry: Entry<Int, F64>) { make_every_call(owner, entry) }
+pub fn use_records(owner: Text, entry: Entry<Int, Gain>) { make_every_call(owner, entry) }
+
+fn make_every_call<Owner: Key + Copy + Owned, K: Key + Copy + Owned, Value: Equal + Copy + Owned>(
+  owner: Owner,
+  entry: Entry<K, Value>,
 ) {
-  _ = registry.register(owner, bundle)
+  var registry = Registry<Owner, K, Value>.new()
+  _ = registry.register(owner, [entry])
+  _ = registry.get(entry.key)
+  _ = registry.winner(entry.key)
+  _ = registry.hidden(entry.key)
+  _ = registry.status(owner)
+  _ = registry.visible_keys()
   _ = registry.suspend(owner)
   _ = registry.resume(owner)
   _ = registry.withdraw(owner)

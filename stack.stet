@@ -51,38 +51,42 @@ pub fn Stack.add(edit self, take contender: Contender<Owner, Value>) -> Bool {
   @makes_a_difference(at)
 }
 
-// Removes an owner's contender. Returns whether the visible value changed.
-pub fn Stack.remove(edit self, owner: Owner) -> Bool {
+// Returns none if the owner doesn't contend for this key.
+pub fn Stack.position(self, owner: Owner) -> Int? {
+  @contenders.find_where(contender => contender.owner == owner)
+}
+
+// Removes the contender at a position. Returns whether the visible value changed.
+pub fn Stack.remove(edit self, at: Int) -> Bool {
+  require 0 <= at < @contenders.size
+
+  spec owner = (old @contenders)[at].owner
+
   claim if places_held(old @contenders, owner) == 1 {
     identical(@contenders, without(old @contenders, owner))
       and result == shows_change(old @contenders, @contenders)
   }
 
-  at = @position(owner)
   proof leaves_from(@contenders, at)
   is_change = not @contenders[at].is_suspended and @makes_a_difference(at)
   _ = @contenders.remove(at)
   is_change
 }
 
-// Suspends or resumes an owner's contender. Returns whether the visible value changed.
-pub fn Stack.set_suspended(edit self, owner: Owner, is_suspended: Bool) -> Bool {
+// Suspends or resumes the contender at a position. Returns whether the visible value changed.
+pub fn Stack.set_suspended(edit self, at: Int, is_suspended: Bool) -> Bool {
+  require 0 <= at < @contenders.size
+
+  spec owner = (old @contenders)[at].owner
+
   claim if places_held(old @contenders, owner) == 1 {
     identical(@contenders, with_suspended(old @contenders, owner, is_suspended))
       and result == shows_change(old @contenders, @contenders)
   }
 
-  at = @position(owner)
   if @contenders[at].is_suspended == is_suspended { return false }
   @contenders[at].is_suspended = is_suspended
   @makes_a_difference(at)
-}
-
-// A `proved require` could rule out this panic, but then every importer would have to prove the
-// registry's claims again for its own types.
-fn Stack.position(self, owner: Owner) -> Int {
-  @contenders.find_where(contender => contender.owner == owner)
-    else panic("an owner is in the stack of each key in its bundle")
 }
 
 // Whether the key shows one value when the contender at this position takes part, and another or

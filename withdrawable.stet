@@ -95,6 +95,7 @@ pub fn Registry.register(
   take owner: Owner,
   take bundle: List<Entry<K, Value>>,
 ) -> List<K> fails Refusal<Owner, K> {
+  claim never panics
   claim succeeds == (old self).accepts(old owner, old bundle)
   claim if fails reason { (old self).is_first_reason(reason, old owner, old bundle) }
   claim if fails reason { (old self).blames_fairly(reason, old bundle) }
@@ -140,6 +141,7 @@ pub fn Registry.register(
 // Removes an owner and its bundle. Returns the keys whose visible value changed, in the bundle's
 // order.
 pub fn Registry.withdraw(edit self, owner: Owner) -> List<K> fails UnknownOwner {
+  claim never panics
   claim fails == ((old self).status(owner) is none)
   claim if succeeds { @has_new_status(old self, owner, none) }
   claim if succeeds {
@@ -173,8 +175,10 @@ pub fn Registry.withdraw(edit self, owner: Owner) -> List<K> fails UnknownOwner 
     proof occurs_once(registration.keys, at)
     proof order_extends(changed, registration.keys[..at], key)
     prove places_held(ranking_in(@stacks, key), owner) == 1
+    prove @stacks.has(key)
     edit stack = @stacks.get(key) else panic("each key in an accepted bundle has a stack")
-    if stack.remove(owner) { changed.push(key) }
+    place = stack.position(owner) else panic("an owner is in the stack of each key in its bundle")
+    if stack.remove(place) { changed.push(key) }
     if stack.contenders.is_empty() { _ = @stacks.swap_remove(key) }
   }
 
@@ -185,6 +189,7 @@ pub fn Registry.withdraw(edit self, owner: Owner) -> List<K> fails UnknownOwner 
 // keys whose visible value changed, in the bundle's order. Suspending it a second time changes
 // nothing.
 pub fn Registry.suspend(edit self, owner: Owner) -> List<K> fails UnknownOwner {
+  claim never panics
   claim fails == ((old self).status(owner) is none)
   claim if succeeds { @differs_only_in_status(old self, owner, :suspended) }
   claim @has_new_keys(old self, owner, (old self).keys_of(owner))
@@ -196,6 +201,7 @@ pub fn Registry.suspend(edit self, owner: Owner) -> List<K> fails UnknownOwner {
 // Gives a suspended owner its original precedence again. Returns the keys whose visible value
 // changed, in the bundle's order. Resuming an active owner changes nothing.
 pub fn Registry.resume(edit self, owner: Owner) -> List<K> fails UnknownOwner {
+  claim never panics
   claim fails == ((old self).status(owner) is none)
   claim if succeeds { @differs_only_in_status(old self, owner, :active) }
   claim @has_new_keys(old self, owner, (old self).keys_of(owner))
@@ -257,6 +263,7 @@ pub fn Registry.visible_keys(self) -> Set<K> {
 }
 
 fn Registry.set_status(edit self, owner: Owner, status: Status) -> List<K> fails UnknownOwner {
+  claim never panics
   claim fails == ((old self).status(owner) is none)
   claim if succeeds { @differs_only_in_status(old self, owner, status) }
   claim @has_new_keys(old self, owner, (old self).keys_of(owner))
@@ -283,8 +290,10 @@ fn Registry.set_status(edit self, owner: Owner, status: Status) -> List<K> fails
     proof occurs_once(registration.keys, at)
     proof order_extends(changed, registration.keys[..at], key)
     prove places_held(ranking_in(@stacks, key), owner) == 1
+    prove @stacks.has(key)
     edit stack = @stacks.get(key) else panic("each key in an accepted bundle has a stack")
-    if stack.set_suspended(owner, status == :suspended) { changed.push(key) }
+    place = stack.position(owner) else panic("an owner is in the stack of each key in its bundle")
+    if stack.set_suspended(place, status == :suspended) { changed.push(key) }
   }
 
   changed

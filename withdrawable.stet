@@ -76,6 +76,9 @@ pub type Registry<Owner: Key + Copy + Owned, K: Key + Copy + Owned, Value: Equal
   // Nobody shares a key that is claimed as exclusive, even with an owner that is suspended.
   claim every key: K { respects_claims(@ranking(key)) }
 
+  // A key that nobody offers any more isn't kept.
+  claim has_no_empty_stack(@stacks)
+
   // A change that fails has no effect.
   claim every method {
     if fails { identical(self, old self) }
@@ -114,6 +117,7 @@ pub fn Registry.register(
   var keys = List<K>(), changed = List<K>()
   for at, entry in take bundle {
     invariant lists_changes_in(changed, old @stacks, @stacks)
+    invariant has_no_empty_stack(@stacks)
     invariant has_no_repeats(changed) and keeps_order(changed, keys)
     invariant has_no_repeats(keys)
     invariant every key: K { respects_claims(ranking_in(@stacks, key)) }
@@ -129,7 +133,11 @@ pub fn Registry.register(
     prove not keys.has(key)
     proof order_extends(changed, keys, key)
     contender = Contender { owner, value, priority, is_exclusive }
+    prove identical(ranking_in(@stacks, key), (old self).ranking(key))
+    proof room_respects_claims((old self).ranking(key), (old bundle)[at], owner)
+    spec before = @stacks
     if @stacks.get_or_insert(key, Stack()).add(contender) { changed.push(key) }
+    prove differ_only_at(before, @stacks, key)
     keys.push(key)
   }
 
@@ -160,6 +168,7 @@ pub fn Registry.withdraw(edit self, owner: Owner) -> List<K> fails UnknownOwner 
   var changed = List<K>()
   for at, key in registration.keys {
     invariant lists_changes_in(changed, old @stacks, @stacks)
+    invariant has_no_empty_stack(@stacks)
     invariant has_no_repeats(changed) and keeps_order(changed, registration.keys[..at])
     invariant every other: K {
       identical(
@@ -175,11 +184,13 @@ pub fn Registry.withdraw(edit self, owner: Owner) -> List<K> fails UnknownOwner 
     proof occurs_once(registration.keys, at)
     proof order_extends(changed, registration.keys[..at], key)
     prove places_held(ranking_in(@stacks, key), owner) == 1
-    prove @stacks.has(key)
+    prove identical(ranking_in(@stacks, key), (old self).ranking(key))
+    spec before = @stacks
     edit stack = @stacks.get(key) else panic("each key in an accepted bundle has a stack")
     place = stack.position(owner) else panic("an owner is in the stack of each key in its bundle")
     if stack.remove(place) { changed.push(key) }
     if stack.contenders.is_empty() { _ = @stacks.swap_remove(key) }
+    prove differ_only_at(before, @stacks, key)
   }
 
   changed
@@ -275,6 +286,7 @@ fn Registry.set_status(edit self, owner: Owner, status: Status) -> List<K> fails
   var changed = List<K>()
   for at, key in registration.keys {
     invariant lists_changes_in(changed, old @stacks, @stacks)
+    invariant has_no_empty_stack(@stacks)
     invariant has_no_repeats(changed) and keeps_order(changed, registration.keys[..at])
     invariant every other: K {
       identical(
@@ -290,10 +302,12 @@ fn Registry.set_status(edit self, owner: Owner, status: Status) -> List<K> fails
     proof occurs_once(registration.keys, at)
     proof order_extends(changed, registration.keys[..at], key)
     prove places_held(ranking_in(@stacks, key), owner) == 1
-    prove @stacks.has(key)
+    prove identical(ranking_in(@stacks, key), (old self).ranking(key))
+    spec before = @stacks
     edit stack = @stacks.get(key) else panic("each key in an accepted bundle has a stack")
     place = stack.position(owner) else panic("an owner is in the stack of each key in its bundle")
     if stack.set_suspended(place, status == :suspended) { changed.push(key) }
+    prove differ_only_at(before, @stacks, key)
   }
 
   changed

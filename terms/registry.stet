@@ -11,6 +11,12 @@ spec fn ranking_in<Owner: Key + Owned, K: Key, Value: Equal + Owned>(
   if stacks.get(key) is some(found) { found.contenders } else { [] }
 }
 
+spec fn has_no_empty_stack<Owner: Key + Owned, K: Key, Value: Equal + Owned>(
+  stacks: Map<K, Stack<Owner, Value>>,
+) -> Bool {
+  every key: K { stacks.has(key) == (ranking_in(stacks, key).size > 0) }
+}
+
 // Whether a list has exactly the keys whose visible value differs between two registries, each
 // once, and in the order of a bundle's keys.
 pub spec fn lists_changes<Owner: Key + Copy + Owned, K: Key + Copy + Owned, Value: Equal + Owned>(
@@ -212,4 +218,35 @@ proof fn order_extends<K: Equal>(chosen: [K], done: [K], next: K) {
   filter_same(done, key => chosen.has(key), key => (chosen + [next]).has(key))
   filter_join(done, [next], key => chosen.has(key))
   filter_join(done, [next], key => (chosen + [next]).has(key))
+}
+
+spec fn differ_only_at<Owner: Key + Owned, K: Key, Value: Equal + Owned>(
+  before: Map<K, Stack<Owner, Value>>,
+  after: Map<K, Stack<Owner, Value>>,
+  key: K,
+) -> Bool {
+  every other: K {
+    if other != key {
+      after.has(other) == before.has(other)
+        and identical(ranking_in(after, other), ranking_in(before, other))
+    }
+  }
+}
+
+// An entry that there is room for shares its key with no exclusive claim.
+proof fn room_respects_claims<Owner: Equal, K, Value>(
+  ranking: [Contender<Owner, Value>],
+  entry: Entry<K, Value>,
+  owner: Owner,
+) {
+  require has_room_for(ranking, entry)
+
+  spec latest = Contender {
+    owner,
+    value: entry.value,
+    priority: entry.priority,
+    is_exclusive: entry.is_exclusive,
+  }
+
+  claim respects_claims(with_latest(ranking, latest))
 }

@@ -51,8 +51,9 @@ pub fn Stack.add(edit self, take contender: Contender<Owner, Value>) -> Bool {
   @makes_a_difference(at)
 }
 
-// Returns none if the owner doesn't contend for this key.
-pub fn Stack.position(self, owner: Owner) -> Int? {
+// Returns none if the owner doesn't contend for this key. It's inline so that a caller knows the
+// position is in range, or else each importer's release would prove the claims again to show that.
+pub inline fn Stack.position(self, owner: Owner) -> Int? {
   @contenders.find_where(contender => contender.owner == owner)
 }
 

@@ -1,0 +1,29 @@
+#!/bin/sh
+# Adds the package to a new program, as a user would, and releases the demo and README.md's example.
+set -eu
+
+package=$PWD
+program=$(mktemp -d)
+trap 'rm -rf "$program"' EXIT
+cd "$program"
+
+stet new . tool empty
+stet add "$package" plugins/withdrawable
+
+# If one of the package's guards needs a claim, a release proves the claims again for the user's
+# types, which is slow and may fail.
+release() {
+  stet release
+  if grep 'that claims prove' out/main.report; then
+    echo "the release relied on the package's claims" >&2
+    exit 1
+  fi
+}
+
+sed 's|^import withdrawable|import plugins/withdrawable|' "$package/demo/main.stet" > src/main.stet
+release
+
+sed -n '/^```stet$/,/^```$/p' "$package/README.md" | grep -v '^```' > src/main.stet
+release
+out/main > printed
+printf '[]\nsave is now disk\n' | diff - printed

@@ -61,6 +61,7 @@ fn replay(history: [Change]) -> (Plugins, List<Change>) {
 
   var registry = Plugins.new(), accepted = List<Change>()
   for change in history {
+    // Each ranking has just the standing offers, in order, at every point in the history.
     invariant reflects(registry, accepted)
 
     apply_and_record(edit registry, edit accepted, change)
@@ -76,7 +77,6 @@ fn apply_and_record(edit registry: Plugins, edit accepted: List<Change>, change:
   claim accepted
     == if is_allowed(old registry, change) { old accepted + [change] } else { old accepted }
 
-  proof history_extends(accepted, change)
   prove every key: Text {
     if is_allowed(registry, change) {
       ranks_offers(accepted + [change], key, after(registry.ranking(key), key, change))

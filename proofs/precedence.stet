@@ -17,8 +17,6 @@ proof fn history_extends(accepted: [Change], change: Change) {
     :suspend => standing(accepted, change.owner).map(it => Standing { ..it, status: :suspended })
     :resume => standing(accepted, change.owner).map(it => Standing { ..it, status: :active })
   })
-
-  prove identical(longer[..accepted.size], accepted)
 }
 
 proof fn ranking_follows(accepted: [Change], change: Change, key: Text, ranking: Ranking) {
@@ -64,13 +62,7 @@ proof fn latest_takes_its_place(
 
   claim are_in_order(accepted, with_latest(ranking, latest))
 
-  higher = ranking.filter(other => other.priority > latest.priority)
-  others = ranking.filter(other => other.priority <= latest.priority)
-  prove is_ranked(ranking)
   halves_rejoin(ranking, latest.priority)
-  prove every other in higher { beats(accepted, other, latest) }
-  prove every other in others { beats(accepted, latest, other) }
-  prove are_in_order(accepted, higher + others)
 }
 
 proof fn leaving_follows(accepted: [Change], change: Change, key: Text, ranking: Ranking) {

@@ -113,7 +113,6 @@ proof fn splits_at<Owner, Value>(ranking: [Contender<Owner, Value>], at: Int, pr
   claim identical(ranking.filter(other => other.priority > priority), ranking[..at])
   claim identical(ranking.filter(other => other.priority <= priority), ranking[at..])
 
-  filter_all(ranking[..at], other => other.priority > priority)
   filter_none(ranking[at..], other => other.priority > priority)
 }
 
@@ -125,15 +124,5 @@ proof fn leaves_from<Owner: Equal, Value>(ranking: [Contender<Owner, Value>], at
 
   claim if places_held(ranking, owner) == 1 {
     identical(without(ranking, owner), ranking[..at] + ranking[at + 1..])
-  }
-
-  if places_held(ranking, owner) == 1 {
-    above = ranking[..at]
-    below = ranking[at + 1..]
-    prove identical(ranking, above + [ranking[at]] + below)
-    prove places_held(above, owner) == 0 and places_held(below, owner) == 0
-    prove identical(without(above, owner), above) and identical(without(below, owner), below)
-    filter_join(above + [ranking[at]], below, other => other.owner != owner)
-    filter_join(above, [ranking[at]], other => other.owner != owner)
   }
 }

@@ -64,6 +64,7 @@ pub spec fn without<Owner: Equal, Value>(
   }
 
   claim if places_held(ranking, owner) == 0 { identical(result, ranking) }
+  claim keeps_other_marks(ranking, result, owner)
 
   ranking.filter(contender => contender.owner != owner)
 }
@@ -76,6 +77,7 @@ pub spec fn with_suspended<Owner: Equal, Value>(
 ) -> [Contender<Owner, Value>] {
   claim every other: Owner { places_held(result, other) == places_held(ranking, other) }
   claim if places_held(ranking, owner) == 0 { identical(result, ranking) }
+  claim is_marked(result, owner, is_suspended) and keeps_other_marks(ranking, result, owner)
 
   ranking.map(contender => if contender.owner == owner {
     Contender { ..contender, is_suspended }
@@ -94,6 +96,21 @@ pub spec fn is_marked<Owner: Equal, Value>(
 
   every contender in ranking {
     if contender.owner == owner { contender.is_suspended == is_suspended }
+  }
+}
+
+// Whether every owner but one is still marked as it was.
+spec fn keeps_other_marks<Owner: Equal, Value>(
+  before: [Contender<Owner, Value>],
+  after: [Contender<Owner, Value>],
+  owner: Owner,
+) -> Bool {
+  every other: Owner {
+    every is_suspended: Bool {
+      if other != owner and is_marked(before, other, is_suspended) {
+        is_marked(after, other, is_suspended)
+      }
+    }
   }
 }
 

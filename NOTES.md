@@ -22,9 +22,9 @@
    contenders.
 
 ## Other rules
-- Values are compared by `==`. A new winner with an equal value isn't reported as a change, and nor is
-  -0.0 taking over from 0.0. A NaN, or a record that holds one, is reported whenever its owner starts
-  or stops winning the key, even against another NaN, and never while it stays the winner.
+- Values are compared by `==`. A new winner with an equal value isn't reported as a change, and nor
+  is -0.0 taking over from 0.0. A NaN, or a record that holds one, is reported whenever its owner
+  starts or stops winning the key, even against another NaN, and never while it stays the winner.
 - Suspending a suspended owner, or resuming an active one, succeeds and changes nothing. One resume
   undoes any number of suspensions.
 - An owner that is withdrawn and registers again counts as the latest, and starts out active.

@@ -18,3 +18,30 @@ test "a replayed history keeps every change that was accepted, and no other" {
   expect accepted == [history[0], history[1], history[3], history[5]]
   expect icons.get("save") == "tape"
 }
+
+test "both sides of the law about withdrawal go through the others' accepted changes" {
+  history: List<Change> = [
+    joins("core", "disk"),
+    joins("theme", "cloud"),
+    joins("holiday", "pumpkin"),
+    joins("core", "refused"),
+    Change { owner: "holiday", action: :suspend },
+  ]
+
+  (actual, never_joined) = withdrawal_leaves_no_trace(history, "theme")
+  for icons in [actual, never_joined] {
+    expect icons.get("save") == "disk" and icons.status("theme") is none
+    expect icons.hidden("save").map(contender => contender.value) == ["pumpkin"]
+  }
+}
+
+test "both sides of the law about resuming go through the other owners' changes" {
+  (start, _) = the_strongest_offer_wins([joins("core", "disk"), joins("theme", "cloud")])
+  history: List<Change> = [joins("holiday", "pumpkin"), Change { owner: "core", action: :withdraw }]
+
+  (actual, never_suspended) = resuming_restores_precedence(start, "theme", history)
+  for icons in [actual, never_suspended] {
+    expect icons.get("save") == "pumpkin" and icons.status("theme") == :active
+    expect icons.hidden("save").map(contender => contender.value) == ["cloud"]
+  }
+}

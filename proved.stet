@@ -234,7 +234,8 @@ fn make_every_call<Owner: Key + Copy + Owned, K: Key + Copy + Owned, Value: Equa
   _ = registry.withdraw(owner)
 }
 
-// Everything that can be read from a registry follows from its rankings and statuses.
+// Everything that can be read from a registry follows from its rankings and statuses, except for
+// the order of its visible keys.
 pub spec fn are_alike(a: Plugins, b: Plugins) -> Bool {
   (every key: Text { identical(a.ranking(key), b.ranking(key)) })
     and every owner: Text { a.status(owner) == b.status(owner) }

@@ -8,6 +8,17 @@
   stand in the way of a new claim. Otherwise resuming it could fail, or couldn't restore its place.
 - **Does a refused bundle come back when the owner in its way is withdrawn?** Here it doesn't. "What
   would have been there without it" is read as being about the bundles that were accepted.
+- **Does the order of `visible_keys()` count as a trace of a withdrawn owner?** Here it doesn't. If
+  one owner offers `x` and a second `open`, `save` and `quit`, withdrawing the first leaves `quit`,
+  `open`, `save`, so a menu that's built in that order is shuffled. The alternative is to list keys
+  in the order of the standing bundles, which the registry would then have to record.
+- **Is a value that is equal, but can be told apart, a change?** Here it isn't. A menu that's kept
+  in a Map can be overridden by the same items in another order, and its key isn't reported, so the
+  caller goes on showing the old order. The alternative is to report every change of winner, even
+  when the values are the same.
+- **Must `hidden` work for values that can't be copied?** Here it doesn't compile for them, though
+  the other calls do. The alternative is to lend the contenders, and then a caller couldn't change
+  the registry while it holds the list.
 
 ## Rules that must always hold
 1. A key shows the value with the highest priority among the owners that aren't suspended, and the

@@ -1,24 +1,10 @@
 # Notes
 
 ## Open questions about the spec
-- **May an owner claim a key that others already offer?** The spec only says that a bundle that
-  clashes with an exclusive claim is refused. Here the claimant's bundle is refused too, since
-  accepting it would push aside bundles that were already accepted.
-- **Does a suspended owner keep its exclusive claims?** Here it does, and its ordinary entries still
-  stand in the way of a new claim. Otherwise resuming it could fail, or couldn't restore its place.
-- **Does a refused bundle come back when the owner in its way is withdrawn?** Here it doesn't. "What
-  would have been there without it" is read as being about the bundles that were accepted.
 - **Does the order of `visible_keys()` count as a trace of a withdrawn owner?** Here it doesn't. If
   one owner offers `x` and a second `open`, `save` and `quit`, withdrawing the first leaves `quit`,
   `open`, `save`, so a menu that's built in that order is shuffled. The alternative is to list keys
   in the order of the standing bundles, which the registry would then have to record.
-- **Is a value that is equal, but can be told apart, a change?** Here it isn't. A menu that's kept
-  in a Map can be overridden by the same items in another order, and its key isn't reported, so the
-  caller goes on showing the old order. The alternative is to report every change of winner, even
-  when the values are the same.
-- **Must `hidden` work for values that can't be copied?** Here it doesn't compile for them, though
-  the other calls do. The alternative is to lend the contenders, and then a caller couldn't change
-  the registry while it holds the list.
 
 ## Rules that must always hold
 1. A key shows the value with the highest priority among the owners that aren't suspended, and the
@@ -33,9 +19,13 @@
    contenders.
 
 ## Other rules
-- Values are compared by `==`. A new winner with an equal value isn't reported as a change, and nor
-  is -0.0 taking over from 0.0. A NaN, or a record that holds one, is reported whenever its owner
-  starts or stops winning the key, even against another NaN, and never while it stays the winner.
+- A claim on a key that another owner offers is refused.
+- A suspended owner keeps its claims, and its entries stand in the way of a new claim.
+- A refused bundle doesn't come back when the owner in its way leaves.
+- A change is judged by `==`. A new winner with an equal value isn't reported, and nor is -0.0
+  taking over from 0.0. A NaN, or a record that holds one, is reported whenever its owner starts or
+  stops winning the key, even against another NaN, and never while it stays the winner.
+- `hidden` needs values that can be copied. The other calls, `visible_keys` among them, don't.
 - Suspending a suspended owner, or resuming an active one, succeeds and changes nothing. One resume
   undoes any number of suspensions.
 - An owner that is withdrawn and registers again counts as the latest, and starts out active.

@@ -240,3 +240,21 @@ test "a value of none hides the others, and differs from having no value" {
   expect shortcuts.register("core", [Entry { key: "save", value: 's' }]) == []
   expect shortcuts.get("save") is some(none)
 }
+
+// A Command can be compared, but its Handle keeps it from being copied.
+unique type Handle {}
+type Command { name: Text, handle: Handle }
+
+Command is Equal {
+  fn equals(self, other: Command) -> Bool { @name == other.name }
+}
+
+test "every call but hidden works for values that can't be copied" {
+  var commands = Registry<Text, Text, Command>.new()
+  value = Command { name: "disk", handle: Handle {} }
+  expect commands.register("core", [Entry { key: "save", value }]) == ["save"]
+  expect commands.get("save")?.name == "disk" and commands.winner("save")?.owner == "core"
+  expect commands.visible_keys().keys() == ["save"] and commands.status("core") == :active
+  expect commands.suspend("core") == ["save"] and commands.resume("core") == ["save"]
+  expect commands.withdraw("core") == ["save"]
+}

@@ -5,7 +5,7 @@ part terms/history, proofs/precedence, proofs/withdrawal, proofs/suspension
 import ./stack {
   Contender, is_marked, is_ranked, places_held, with_latest, with_suspended, without,
 }
-import ./withdrawable { Entry, Registry, Status, keys_in, with_bundle }
+import ./withdrawable { Entry, Registry, Status, keys_in, with_bundle, without_repeats }
 
 pub type Plugins = Registry<Text, Text, Text>
 pub type Action = register(List<Entry<Text, Text>>) | withdraw | suspend | resume
@@ -56,6 +56,13 @@ pub fn every_offer_is_kept(history: [Change]) -> (Plugins, List<Change>) {
   replay(history)
 }
 
+// Returns the same two things, for the law about the order of the visible keys.
+pub fn keys_stand_where_first_offered(history: [Change]) -> (Plugins, List<Change>) {
+  claim result.0.visible_keys().keys() == keys_to_list(result.1)
+
+  replay(history)
+}
+
 fn replay(history: [Change]) -> (Plugins, List<Change>) {
   claim reflects(result.0, result.1)
 
@@ -92,6 +99,7 @@ fn apply_and_record(edit registry: Plugins, edit accepted: List<Change>, change:
 // other has been through the accepted changes of everyone else, and has never heard of that owner.
 pub fn withdrawal_leaves_no_trace(history: [Change], leaver: Text) -> (Plugins, Plugins) {
   claim are_alike(result.0, result.1)
+  claim result.0.visible_keys().keys() == result.1.visible_keys().keys()
 
   var actual = Plugins.new(), never_joined = Plugins.new()
   for change in history {
@@ -139,6 +147,9 @@ pub fn resuming_restores_precedence(
   require start.status(sleeper) == :active
 
   claim succeeds and are_alike(result.0, result.1)
+  claim if succeeds {
+    result.0.visible_keys().keys() == result.1.visible_keys().keys()
+  }
 
   var actual = copy start, never_suspended = copy start
   _ = actual.suspend(sleeper)
@@ -182,6 +193,18 @@ fn apply_to_both(edit paused: Plugins, edit running: Plugins, change: Change, sl
 
   _ = apply(edit paused, change)
   _ = apply(edit running, change)
+}
+
+// Returns the visible keys from before and after an owner is suspended or resumed.
+pub fn suspending_never_reorders(start: Plugins, change: Change) -> (List<Text>, List<Text>) {
+  require change.action is :suspend | :resume
+
+  // The keys that are in both lists come in the same order in each.
+  claim result.0.filter(key => result.1.has(key)) == result.1.filter(key => result.0.has(key))
+
+  var registry = copy start
+  _ = apply(edit registry, change)
+  (start.visible_keys().keys(), registry.visible_keys().keys())
 }
 
 // Returns whether the change was accepted.

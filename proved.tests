@@ -45,3 +45,16 @@ test "both sides of the law about resuming go through the other owners' changes"
     expect icons.hidden("save").map(contender => contender.value) == ["cloud"]
   }
 }
+
+test "the laws about the order of keys go through their changes" {
+  bundle: List<Entry<Text, Text>> = [Entry { key: "open", value: "folder" }]
+  history: List<Change> = [
+    Change { owner: "core", action: :register(bundle) },
+    joins("theme", "cloud"),
+  ]
+
+  (icons, accepted) = keys_stand_where_first_offered(history)
+  expect accepted == history
+  (before, after) = suspending_never_reorders(icons, Change { owner: "core", action: :suspend })
+  expect before == ["open", "save"] and after == ["save"]
+}

@@ -51,6 +51,33 @@ pub spec fn are_in_order(accepted: [Change], ranking: Ranking) -> Bool {
   }
 }
 
+// The owners that are registered now, earliest registration first.
+pub spec fn standing_owners(accepted: [Change]) -> [Text] {
+  last = accepted.last() else return []
+  before = standing_owners(accepted[..accepted.size - 1])
+  match last.action {
+    :register(_) => before + [last.owner]
+    :withdraw => before.filter(owner => owner != last.owner)
+    :suspend | :resume => before
+  }
+}
+
+// The keys of those owners' bundles, each where it's first met, if an active owner offers it.
+pub spec fn keys_to_list(accepted: [Change]) -> [Text] {
+  offered = standing_owners(accepted).flat_map(owner => standing_keys(accepted, owner))
+  without_repeats(offered).filter(key => has_active_offer(accepted, key))
+}
+
+spec fn standing_keys(accepted: [Change], owner: Text) -> [Text] {
+  if standing(accepted, owner) is some(found) { keys_in(found.bundle) } else { [] }
+}
+
+spec fn has_active_offer(accepted: [Change], key: Text) -> Bool {
+  any owner: Text {
+    offer(accepted, owner, key) is some(offered) and not offered.is_suspended
+  }
+}
+
 // Whether a registry has an owner's status, and the keys of its bundle in their order.
 pub spec fn knows_owner(registry: Plugins, accepted: [Change], owner: Text) -> Bool {
   if standing(accepted, owner) is some(found) {

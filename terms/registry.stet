@@ -71,6 +71,13 @@ spec fn has_no_repeats<K: Equal>(keys: [K]) -> Bool {
   every key: K { keys.count_of(key) <= 1 }
 }
 
+// Each key stands where it's first met.
+pub spec fn without_repeats<K: Equal>(keys: [K]) -> [K] {
+  last = keys.last() else return []
+  earlier = keys[..keys.size - 1]
+  if earlier.has(last) { without_repeats(earlier) } else { without_repeats(earlier) + [last] }
+}
+
 // Whether one owner now has this status, and all the others have the ones they had before.
 pub spec fn Registry.has_new_status(
   self,

@@ -46,6 +46,17 @@ fn Model.winner(self, key: Slot) -> Contender<Plugin, Bool>? {
   @ranking(key).filter(contender => not contender.is_suspended).first()
 }
 
+fn Model.visible_keys(self) -> List<Slot> {
+  var keys = List<Slot>()
+  for accepted in @accepted {
+    for entry in accepted.bundle {
+      if @winner(entry.key) is not none { keys.push_unique(entry.key) }
+    }
+  }
+
+  keys
+}
+
 fn Model.refusal(self, owner: Plugin, bundle: Bundle) -> Refusal<Plugin, Slot>? {
   if @accepted.any(accepted => accepted.owner == owner) { return :already_registered }
   for at, entry in bundle {
@@ -126,6 +137,7 @@ test "every answer matches the model's" (steps: List<Step>) {
       expect registry.visible_keys().has(key) == (winner is not none)
     }
 
+    expect registry.visible_keys().keys() == model.visible_keys()
     for owner in Plugin.all {
       expect registry.status(owner) == model.accepted.first_where(it => it.owner == owner)?.status
     }
@@ -151,6 +163,19 @@ test "withdrawing owners leaves what a history without them would have" (
   expect Slot.all.all(key => registry.winner(key) == without.winner(key))
   expect Slot.all.all(key => registry.hidden(key) == without.hidden(key))
   expect Plugin.all.all(owner => registry.status(owner) == without.status(owner))
+  expect registry.visible_keys().keys() == without.visible_keys().keys()
+}
+
+test "suspending or resuming an owner never reorders keys" (steps: List<Step>) {
+  var registry = Slots.new()
+  for step in steps {
+    before = registry.visible_keys().keys()
+    _ = apply(edit registry, step)
+    after = registry.visible_keys().keys()
+    if step is :suspend(_) | :resume(_) {
+      expect before.filter(key => after.has(key)) == after.filter(key => before.has(key))
+    }
+  }
 }
 
 // Random steps seldom build a deep stack, so this tries every one of four contenders.

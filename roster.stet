@@ -1,0 +1,96 @@
+// The registered owners, earliest first.
+
+part terms/links
+
+// The owners are linked to their neighbors, so that one can leave without touching the rest.
+// Numbering them would take a counter, which could overflow.
+pub type Roster<Owner: Key + Copy + Owned> {
+  neighbors: Map<Owner, Neighbors<Owner>>,
+  first: Owner?,
+  last: Owner?,
+  pub readonly order: ProofOnly<List<Owner>>,
+}
+  // The links agree with the order, and nothing is kept for an owner that has left.
+  claim @order.all_distinct(owner => owner)
+  claim every owner: Owner { @neighbors.has(owner) == @order.has(owner) }
+  claim @first == @order.first() and @last == @order.last()
+  claim are_linked(@neighbors, @order)
+
+type Neighbors<Owner> { earlier: Owner?, later: Owner? }
+
+pub fn Roster.new() -> Roster<Owner> {
+  claim result.order.size == 0
+
+  Roster { neighbors: Map(), first: none, last: none, order: proof_only([]) }
+}
+
+// Adds an owner as the latest, unless it's already here.
+pub fn Roster.add(edit self, owner: Owner) {
+  claim never panics
+  claim identical(@order, if (old @order).has(owner) { old @order } else { old @order + [owner] })
+
+  if @neighbors.has(owner) { return }
+  earlier = replace(edit @last, some(owner))
+  if earlier is some(previous) {
+    neighbors_of(edit @neighbors, previous).later = some(owner)
+  } else {
+    @first = some(owner)
+  }
+
+  @neighbors.put(owner, Neighbors { earlier, later: none })
+  @order = proof_only(@order + [owner])
+}
+
+// Removes an owner if it's here. The others keep their order.
+pub fn Roster.remove(edit self, owner: Owner) {
+  claim never panics
+  claim identical(@order, (old @order).filter(other => other != owner))
+
+  spec before = @neighbors
+  Neighbors { earlier, later } = @neighbors.swap_remove(owner) else return
+  spec at = @order.find(owner) else -1
+  prove 0 <= at < @order.size and @order[at] == owner
+  prove earlier == @order.get(at - 1) and later == @order.get(at + 1)
+  proof leaves_from(@order, at)
+  if earlier is some(previous) {
+    neighbors_of(edit @neighbors, previous).later = later
+  } else {
+    @first = later
+  }
+
+  if later is some(next) {
+    neighbors_of(edit @neighbors, next).earlier = earlier
+  } else {
+    @last = earlier
+  }
+
+  prove closes_gap(before, @neighbors, owner, @order.get(at - 1), @order.get(at + 1))
+  proof closing_keeps_links(before, @neighbors, @order, at)
+  @order = proof_only(@order.without(at))
+}
+
+pub fn Roster.list(self) -> List<Owner> {
+  claim never panics
+  claim identical(result, @order)
+
+  spec total = @order.size
+  var owners = List<Owner>(), next = @first
+  while next is some(owner) {
+    invariant owners.size <= @order.size and identical(owners, @order[..owners.size])
+    invariant next == @order.get(owners.size)
+    decreases total - owners.size
+
+    found = @neighbors.get(owner) else panic("a link leads to an owner on the roster")
+    owners.push(owner)
+    next = found.later
+  }
+
+  owners
+}
+
+fn neighbors_of<Owner: Key>(
+  edit all: Map<Owner, Neighbors<Owner>>,
+  owner: Owner,
+) -> edit Neighbors<Owner> {
+  all.get(owner) else panic("a link leads to an owner on the roster")
+}

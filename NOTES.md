@@ -1,22 +1,21 @@
 # Notes
 
 ## Open questions about the spec
-- **Does the order of `visible_keys()` count as a trace of a withdrawn owner?** Here it doesn't. If
-  one owner offers `x` and a second `open`, `save` and `quit`, withdrawing the first leaves `quit`,
-  `open`, `save`, so a menu that's built in that order is shuffled. The alternative is to list keys
-  in the order of the standing bundles, which the registry would then have to record.
+None.
 
 ## Rules that must always hold
 1. A key shows the value with the highest priority among the owners that aren't suspended, and the
    latest registration breaks a tie.
-2. Withdrawing an owner leaves exactly what would have been there without it, and the other
-   accepted bundles as they were.
+2. After an owner is withdrawn, everything that can be read from the registry, the order of its keys
+   included, is as if only the other owners' accepted changes had been made.
 3. Resuming an owner puts it back where it would be if it had never been suspended.
 4. Nobody shares a key that is claimed as exclusive.
 5. A bundle is accepted whole, or else refused with nothing changed.
 6. A change reports every key whose visible value changed, and no other.
 7. Every value that is registered on a key is either its winner or listed among its hidden
    contenders.
+8. Suspending or resuming an owner never changes the order of two keys that are visible both before
+   and after.
 
 ## Other rules
 - A claim on a key that another owner offers is refused.

@@ -1,9 +1,9 @@
 // Laws about whole histories of calls. This file is only here for its proofs, and the package's
 // users can't import it.
-part terms/history, proofs/precedence, proofs/withdrawal, proofs/suspension
+part terms/history, proofs/precedence, proofs/withdrawal, proofs/suspension, proofs/listing
 
 import ./stack {
-  Contender, is_marked, is_ranked, places_held, with_latest, with_suspended, without,
+  Contender, is_marked, is_ranked, places_held, shown, with_latest, with_suspended, without,
 }
 import ./withdrawable { Entry, Registry, Status, keys_in, with_bundle, without_repeats }
 
@@ -60,16 +60,20 @@ pub fn every_offer_is_kept(history: [Change]) -> (Plugins, List<Change>) {
 pub fn keys_stand_where_first_offered(history: [Change]) -> (Plugins, List<Change>) {
   claim result.0.visible_keys().keys() == keys_to_list(result.1)
 
-  replay(history)
+  (registry, accepted) = replay(history)
+  proof listing_follows(registry, accepted)
+  (registry, accepted)
 }
 
 fn replay(history: [Change]) -> (Plugins, List<Change>) {
   claim reflects(result.0, result.1)
+  claim identical(result.0.owners(), standing_owners(result.1))
 
   var registry = Plugins.new(), accepted = List<Change>()
   for change in history {
     // Each ranking has just the standing offers, in order, at every point in the history.
     invariant reflects(registry, accepted)
+    invariant identical(registry.owners(), standing_owners(accepted))
 
     apply_and_record(edit registry, edit accepted, change)
   }
@@ -79,8 +83,10 @@ fn replay(history: [Change]) -> (Plugins, List<Change>) {
 
 fn apply_and_record(edit registry: Plugins, edit accepted: List<Change>, change: Change) {
   proved require reflects(registry, accepted)
+  proved require identical(registry.owners(), standing_owners(accepted))
 
   claim reflects(registry, accepted)
+  claim identical(registry.owners(), standing_owners(accepted))
   claim accepted
     == if is_allowed(old registry, change) { old accepted + [change] } else { old accepted }
 
@@ -92,6 +98,7 @@ fn apply_and_record(edit registry: Plugins, edit accepted: List<Change>, change:
     ranking_follows(accepted, change, key, registry.ranking(key))
   }
 
+  proof owners_follow(accepted, change)
   if apply(edit registry, change) { accepted.push(change) }
 }
 
@@ -105,19 +112,23 @@ pub fn withdrawal_leaves_no_trace(history: [Change], leaver: Text) -> (Plugins, 
   for change in history {
     // Filtering the leaver out of one registry gives the other, at every point in the history.
     invariant lacks_only(never_joined, actual, leaver)
+    invariant places_all_but(never_joined, actual, leaver)
 
     apply_unless_by(edit actual, edit never_joined, change, leaver)
   }
 
-  _ = actual.withdraw(leaver) catch _ { return (actual, never_joined) }
+  _ = actual.withdraw(leaver) catch _ {}
+  proof alike_list_alike(actual, never_joined)
   (actual, never_joined)
 }
 
 // Applies a change, and repeats it on the smaller registry if it was accepted from another owner.
 fn apply_unless_by(edit actual: Plugins, edit smaller: Plugins, change: Change, leaver: Text) {
   proved require lacks_only(smaller, actual, leaver)
+  proved require places_all_but(smaller, actual, leaver)
 
   claim lacks_only(smaller, actual, leaver)
+  claim places_all_but(smaller, actual, leaver)
 
   spec before = actual
   prove every key: Text {
@@ -133,6 +144,7 @@ fn apply_unless_by(edit actual: Plugins, edit smaller: Plugins, change: Change, 
     leaving_commutes(before.ranking(key), key, change, leaver)
   }
 
+  proof leaving_commutes_for_owners(actual.owners(), change, leaver)
   proof leaving_makes_room(smaller, actual, change, leaver)
   if apply(edit actual, change) and change.owner != leaver { _ = apply(edit smaller, change) }
 }
@@ -157,6 +169,7 @@ pub fn resuming_restores_precedence(
     // The sleeper keeps its place in every ranking, at every point in the history.
     invariant actual.differs_only_in_status(never_suspended, sleeper, :suspended)
     invariant never_suspended.status(sleeper) == :active
+    invariant place_keys_alike(actual, never_suspended)
 
     if change.owner != sleeper {
       apply_to_both(edit actual, edit never_suspended, change, sleeper)
@@ -170,6 +183,7 @@ pub fn resuming_restores_precedence(
   }
 
   _ = actual.resume(sleeper)
+  proof alike_list_alike(actual, never_suspended)
   (actual, never_suspended)
 }
 
@@ -177,9 +191,11 @@ fn apply_to_both(edit paused: Plugins, edit running: Plugins, change: Change, sl
   proved require change.owner != sleeper
   proved require paused.differs_only_in_status(running, sleeper, :suspended)
   proved require running.status(sleeper) == :active
+  proved require place_keys_alike(paused, running)
 
   claim paused.differs_only_in_status(running, sleeper, :suspended)
   claim running.status(sleeper) == :active
+  claim place_keys_alike(paused, running)
 
   proof suspending_makes_no_room(paused, running, change, sleeper)
   prove every key: Text {
@@ -204,6 +220,7 @@ pub fn suspending_never_reorders(start: Plugins, change: Change) -> (List<Text>,
 
   var registry = copy start
   _ = apply(edit registry, change)
+  proof common_keys_keep_order(start, registry)
   (start.visible_keys().keys(), registry.visible_keys().keys())
 }
 
@@ -221,6 +238,10 @@ fn apply(edit registry: Plugins, change: Change) -> Bool {
   claim if result {
     registry.has_new_status(old registry, change.owner, status_after(change.action))
       and registry.has_new_keys(old registry, change.owner, keys_after(old registry, change))
+  }
+
+  claim if result {
+    identical(registry.owners(), owners_after((old registry).owners(), change))
   }
 
   match change.action {
@@ -257,17 +278,29 @@ fn make_every_call<Owner: Key + Copy + Owned, K: Key + Copy + Owned, Value: Equa
   _ = registry.withdraw(owner)
 }
 
-// Everything that can be read from a registry follows from its rankings and statuses, except for
-// the order of its visible keys.
+// Everything that can be read from a registry follows from its rankings, its statuses, and the
+// order of its owners and of their keys.
 pub spec fn are_alike(a: Plugins, b: Plugins) -> Bool {
   (every key: Text { identical(a.ranking(key), b.ranking(key)) })
-    and every owner: Text { a.status(owner) == b.status(owner) }
+    and (every owner: Text { a.status(owner) == b.status(owner) })
+    and place_keys_alike(a, b)
+}
+
+// Whether two registries have the same owners in the same order, each with the same keys.
+pub spec fn place_keys_alike(a: Plugins, b: Plugins) -> Bool {
+  identical(a.owners(), b.owners())
+    and every owner: Text { identical(a.keys_of(owner), b.keys_of(owner)) }
 }
 
 spec fn lacks_only(smaller: Plugins, larger: Plugins, owner: Text) -> Bool {
   smaller.has_new_status(larger, owner, none) and every key: Text {
     identical(smaller.ranking(key), without(larger.ranking(key), owner))
   }
+}
+
+spec fn places_all_but(smaller: Plugins, larger: Plugins, owner: Text) -> Bool {
+  identical(smaller.owners(), larger.owners().filter(other => other != owner))
+    and smaller.has_new_keys(larger, owner, [])
 }
 
 spec fn is_allowed(registry: Plugins, change: Change) -> Bool {
@@ -291,6 +324,14 @@ spec fn keys_after(registry: Plugins, change: Change) -> [Text] {
     :register(bundle) => keys_in(bundle)
     :suspend | :resume => registry.keys_of(change.owner)
     :withdraw => []
+  }
+}
+
+spec fn owners_after(owners: [Text], change: Change) -> [Text] {
+  match change.action {
+    :register(_) => owners + [change.owner]
+    :withdraw => owners.filter(other => other != change.owner)
+    :suspend | :resume => owners
   }
 }
 

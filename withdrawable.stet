@@ -10,8 +10,10 @@ part terms/registry
 // again.
 must only panic explicitly
 
+import ./roster { Roster }
 import ./stack {
-  Stack, is_marked, places_held, shown, shows_change, with_latest, with_suspended, without,
+  Stack, is_marked, leaving_keeps_marks, places_held, shown, shows_change, with_latest,
+  with_suspended, without,
 }
 
 // One owner's value for a key.
@@ -56,6 +58,7 @@ type Registration<K> { keys: List<K>, status: Status }
 pub type Registry<Owner: Key + Copy + Owned, K: Key + Copy + Owned, Value: Equal + Owned> {
   stacks: Map<K, Stack<Owner, Value>>,
   registrations: Map<Owner, Registration<K>>,
+  roster: Roster<Owner>,
 }
   // An owner contends once for each key in its bundle, and for no other.
   claim every owner: Owner {
@@ -65,6 +68,9 @@ pub type Registry<Owner: Key + Copy + Owned, K: Key + Copy + Owned, Value: Equal
   }
 
   claim every owner: Owner { has_no_repeats(@keys_of(owner)) }
+
+  // The roster has the owners that are registered now, and none that have left.
+  claim every owner: Owner { @owners().has(owner) == (@status(owner) is not none) }
 
   // A contender is suspended exactly when its owner is.
   claim every owner: Owner {
@@ -87,8 +93,9 @@ pub type Registry<Owner: Key + Copy + Owned, K: Key + Copy + Owned, Value: Equal
 pub fn Registry.new() -> Registry<Owner, K, Value> {
   claim every key: K { result.ranking(key).size == 0 }
   claim every owner: Owner { result.status(owner) is none }
+  claim result.owners().size == 0
 
-  Registry { stacks: Map(), registrations: Map() }
+  Registry { stacks: Map(), registrations: Map(), roster: Roster() }
 }
 
 // Accepts an owner's whole bundle, or else refuses it and changes nothing. Returns the keys whose
@@ -110,6 +117,7 @@ pub fn Registry.register(
   }
 
   claim if succeeds { @has_new_keys(old self, old owner, keys_in(old bundle)) }
+  claim if succeeds { identical(@owners(), (old self).owners() + [old owner]) }
   claim if succeeds { lists_changes(result, keys_in(old bundle), old self, self) }
 
   if @refusal(owner, bundle) is some(refusal) { fail refusal }
@@ -142,6 +150,7 @@ pub fn Registry.register(
   }
 
   prove every key: K { keys.count_of(key) == entries_for(old bundle, key) }
+  @roster.add(owner)
   @registrations.put(owner, Registration { keys, status: :active })
   changed
 }
@@ -160,10 +169,15 @@ pub fn Registry.withdraw(edit self, owner: Owner) -> List<K> fails UnknownOwner 
 
   claim if succeeds { @has_new_keys(old self, owner, []) }
   claim if succeeds {
+    identical(@owners(), (old self).owners().filter(other => other != owner))
+  }
+
+  claim if succeeds {
     lists_changes(result, (old self).keys_of(owner), old self, self)
   }
 
   registration = @registrations.swap_remove(owner) else fail UnknownOwner {}
+  @roster.remove(owner)
 
   var changed = List<K>()
   for at, key in registration.keys {
@@ -193,6 +207,27 @@ pub fn Registry.withdraw(edit self, owner: Owner) -> List<K> fails UnknownOwner 
     prove differ_only_at(before, @stacks, key)
   }
 
+  prove every key: K {
+    identical(ranking_in(@stacks, key), without((old self).ranking(key), owner))
+  }
+
+  prove every other: Owner {
+    every key: K {
+      is_marked(
+        ranking_in(@stacks, key),
+        other,
+        other != owner and (old self).status(other) == :suspended,
+      )
+    }
+  } by {
+    leaving_keeps_marks(
+      (old self).ranking(key),
+      owner,
+      other,
+      (old self).status(other) == :suspended,
+    )
+  }
+
   changed
 }
 
@@ -204,6 +239,7 @@ pub fn Registry.suspend(edit self, owner: Owner) -> List<K> fails UnknownOwner {
   claim fails == ((old self).status(owner) is none)
   claim if succeeds { @differs_only_in_status(old self, owner, :suspended) }
   claim @has_new_keys(old self, owner, (old self).keys_of(owner))
+  claim identical(@owners(), (old self).owners())
   claim if succeeds { lists_changes(result, @keys_of(owner), old self, self) }
 
   @set_status(owner, :suspended)
@@ -216,6 +252,7 @@ pub fn Registry.resume(edit self, owner: Owner) -> List<K> fails UnknownOwner {
   claim fails == ((old self).status(owner) is none)
   claim if succeeds { @differs_only_in_status(old self, owner, :active) }
   claim @has_new_keys(old self, owner, (old self).keys_of(owner))
+  claim identical(@owners(), (old self).owners())
   claim if succeeds { lists_changes(result, @keys_of(owner), old self, self) }
 
   @set_status(owner, :active)
@@ -261,13 +298,52 @@ pub fn Registry.hidden<Owner, K, Value: Copy>(self, key: K) -> List<Contender<Ow
   @stacks.get(key)?.hidden() else []
 }
 
-// Returns the keys that show a value, in no particular order.
+// Returns the keys that show a value. Each stands where it's first met, taking the owners from the
+// earliest registration on, suspended or not, and each one's entries in its bundle's order.
 pub fn Registry.visible_keys(self) -> Set<K> {
+  claim never panics
   claim every key: K { result.has(key) == (shown(@ranking(key)) is not none) }
+  claim identical(result.keys(), @listing())
+
+  // Finding a winner skips any suspended contenders, so it's done for each key and not each entry.
+  var keys = @offered_keys()
+  spec offered = keys
+  keys.retain(key => @winner(key) is not none)
+  prove identical(
+    keys.items(),
+    offered.items().filter(item => shown(@ranking(item.key)) is not none),
+  )
+  proof filtering_members(self, offered.items())
+  prove identical(members(keys), @listing())
+  prove every key: K { keys.has(key) == members(keys).has(key) }
+  prove every key: K { @listing().has(key) == (shown(@ranking(key)) is not none) } by {
+    lists_if_shown(self, key)
+  }
+
+  keys
+}
+
+// Returns every key that is offered, visible or not, in the order that they're first met.
+fn Registry.offered_keys(self) -> Set<K> {
+  claim never panics
+  claim identical(members(result), without_repeats(@keys_of_all(@owners())))
 
   var keys = Set<K>()
-  for key, stack in @stacks {
-    if stack.winner() is not none { keys.add(key) }
+  owners = @roster.list()
+  for done, owner in owners {
+    invariant identical(members(keys), without_repeats(@keys_of_all(owners[..done])))
+
+    registration = @registrations.get(owner) else panic("each owner on the roster is registered")
+    for at, key in registration.keys {
+      invariant identical(
+        members(keys),
+        without_repeats(@keys_of_all(owners[..done]) + registration.keys[..at]),
+      )
+
+      proof meeting_next(@keys_of_all(owners[..done]), registration.keys, at)
+      prove keys.has(key) == members(keys).has(key)
+      keys.add(key)
+    }
   }
 
   keys
@@ -278,6 +354,7 @@ fn Registry.set_status(edit self, owner: Owner, status: Status) -> List<K> fails
   claim fails == ((old self).status(owner) is none)
   claim if succeeds { @differs_only_in_status(old self, owner, status) }
   claim @has_new_keys(old self, owner, (old self).keys_of(owner))
+  claim identical(@owners(), (old self).owners())
   claim if succeeds { lists_changes(result, @keys_of(owner), old self, self) }
 
   edit registration = @registrations.get(owner) else fail UnknownOwner {}

@@ -6,4 +6,5 @@ test "owners that come and go leave no keys behind" {
 
   for owner in 0..100 { _ = registry.withdraw(owner) }
   expect registry.stacks.is_empty() and registry.registrations.is_empty()
+  expect registry.roster.list().is_empty()
 }

@@ -143,3 +143,15 @@ proof fn leaves_from<Owner: Equal, Value>(ranking: [Contender<Owner, Value>], at
     identical(without(ranking, owner), ranking[..at] + ranking[at + 1..])
   }
 }
+
+// When one owner leaves, any other is still marked as it was.
+pub proof fn leaving_keeps_marks<Owner: Equal, Value>(
+  ranking: [Contender<Owner, Value>],
+  leaver: Owner,
+  owner: Owner,
+  is_suspended: Bool,
+) {
+  require is_marked(ranking, owner, is_suspended)
+
+  claim is_marked(without(ranking, leaver), owner, owner != leaver and is_suspended)
+}

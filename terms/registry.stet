@@ -71,8 +71,26 @@ spec fn has_no_repeats<K: Equal>(keys: [K]) -> Bool {
   every key: K { keys.count_of(key) <= 1 }
 }
 
+// The owners that are registered now, earliest registration first.
+pub spec fn Registry.owners(self) -> [Owner] { @roster.order() }
+
+// The keys of some owners' bundles, one bundle after another.
+pub spec fn Registry.keys_of_all(self, owners: [Owner]) -> [K] {
+  owners.flat_map(owner => @keys_of(owner))
+}
+
+// The keys that show a value, in order.
+pub spec fn Registry.listing(self) -> [K] {
+  without_repeats(@keys_of_all(@owners())).filter(key => shown(@ranking(key)) is not none)
+}
+
+// A set's keys, in its order.
+spec fn members<K: Key>(keys: Set<K>) -> [K] { keys.items().map(item => item.key) }
+
 // Each key stands where it's first met.
 pub spec fn without_repeats<K: Equal>(keys: [K]) -> [K] {
+  claim every key: K { result.has(key) == keys.has(key) }
+
   last = keys.last() else return []
   earlier = keys[..keys.size - 1]
   if earlier.has(last) { without_repeats(earlier) } else { without_repeats(earlier) + [last] }
@@ -256,4 +274,40 @@ proof fn room_respects_claims<Owner: Equal, K, Value>(
   }
 
   claim respects_claims(with_latest(ranking, latest))
+}
+
+proof fn meeting_next<K: Equal>(done: [K], keys: [K], at: Int) {
+  require 0 <= at < keys.size
+
+  spec met = without_repeats(done + keys[..at])
+
+  claim identical(
+    without_repeats(done + keys[..at + 1]),
+    if met.has(keys[at]) { met } else { met + [keys[at]] },
+  )
+}
+
+proof fn filtering_members<Owner: Key + Copy + Owned, K: Key + Copy + Owned, Value: Equal + Owned>(
+  registry: Registry<Owner, K, Value>,
+  items: [MapEntry<K, ()>],
+) {
+  claim identical(
+    items.filter(item => shown(registry.ranking(item.key)) is not none).map(item => item.key),
+    items.map(item => item.key).filter(key => shown(registry.ranking(key)) is not none),
+  )
+}
+
+// A key that shows a value is in some registered owner's bundle, so the listing has it.
+proof fn lists_if_shown<Owner: Key + Copy + Owned, K: Key + Copy + Owned, Value: Equal + Owned>(
+  registry: Registry<Owner, K, Value>,
+  key: K,
+) {
+  claim registry.listing().has(key) == (shown(registry.ranking(key)) is not none)
+
+  if registry.ranking(key).first() is some(top) {
+    prove places_held(registry.ranking(key), top.owner) > 0
+    prove registry.keys_of(top.owner).has(key)
+    prove registry.owners().has(top.owner)
+    prove registry.keys_of_all(registry.owners()).has(key)
+  }
 }

@@ -47,7 +47,8 @@ pub fn Roster.add(edit self, owner: Owner) {
   spec order = @order()
   earlier = replace(edit @last, some(owner))
   if earlier is some(previous) {
-    neighbors_of(edit @neighbors, previous).later = some(owner)
+    edit links = @neighbors.get(previous) else panic("a link leads to an owner on the roster")
+    links.later = some(owner)
   } else {
     @first = some(owner)
   }
@@ -74,13 +75,15 @@ pub fn Roster.remove(edit self, owner: Owner) {
   prove earlier == order.get(at - 1) and later == order.get(at + 1)
   proof leaves_from(order, at)
   if earlier is some(previous) {
-    neighbors_of(edit @neighbors, previous).later = later
+    edit links = @neighbors.get(previous) else panic("a link leads to an owner on the roster")
+    links.later = later
   } else {
     @first = later
   }
 
   if later is some(next) {
-    neighbors_of(edit @neighbors, next).earlier = earlier
+    edit links = @neighbors.get(next) else panic("a link leads to an owner on the roster")
+    links.earlier = earlier
   } else {
     @last = earlier
   }
@@ -92,6 +95,7 @@ pub fn Roster.remove(edit self, owner: Owner) {
 
 pub fn Roster.list(self) -> List<Owner> {
   claim never panics
+  claim terminates
   claim identical(result, @order())
 
   spec total = @order().size
@@ -107,11 +111,4 @@ pub fn Roster.list(self) -> List<Owner> {
   }
 
   owners
-}
-
-fn neighbors_of<Owner: Key>(
-  edit all: Map<Owner, Neighbors<Owner>>,
-  owner: Owner,
-) -> edit Neighbors<Owner> {
-  all.get(owner) else panic("a link leads to an owner on the roster")
 }

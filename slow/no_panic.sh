@@ -1,0 +1,35 @@
+#!/bin/sh
+# Releases a program that says `must not panic`, which has to rule out each of the package's panics
+# for its own types. It takes about a minute. Run it from the top of the project.
+set -eu
+
+package=$PWD
+program=$(mktemp -d)
+trap 'rm -rf "$program"' EXIT
+cd "$program"
+
+stet new . tool empty
+stet add "$package" plugins/withdrawable
+
+cat > src/main.stet <<'END'
+must not panic
+
+import plugins/withdrawable { Entry, Registry }
+
+data Plugin { name: Text, version: Int }
+type Slot = open | save | quit
+
+fn main() {
+  var menu = Registry<Plugin, Slot, Int>.new()
+  core = Plugin { name: "core", version: 1 }
+  _ = menu.register(core, [Entry { key: :save, value: 1 }, Entry { key: :open, value: 2 }])
+  _ = menu.suspend(core)
+  _ = menu.resume(core)
+  for key in menu.visible_keys() { Console.print(key.name) }
+  _ = menu.withdraw(core)
+}
+END
+
+stet release
+out/main > printed
+printf 'save\nopen\n' | diff - printed

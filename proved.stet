@@ -73,6 +73,8 @@ fn replay(history: [Change]) -> (Plugins, List<Change>) {
   for change in history {
     // Each ranking has just the standing offers, in order, at every point in the history.
     invariant reflects(registry, accepted)
+
+    // The owners are in the order of their latest registrations.
     invariant identical(registry.owners(), standing_owners(accepted))
 
     apply_and_record(edit registry, edit accepted, change)
@@ -98,7 +100,6 @@ fn apply_and_record(edit registry: Plugins, edit accepted: List<Change>, change:
     ranking_follows(accepted, change, key, registry.ranking(key))
   }
 
-  proof owners_follow(accepted, change)
   if apply(edit registry, change) { accepted.push(change) }
 }
 

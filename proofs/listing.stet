@@ -1,52 +1,26 @@
 // The lemmas behind the laws about the order of the visible keys.
 part of proved
 
-proof fn owners_follow(accepted: [Change], change: Change) {
-  claim identical(
-    standing_owners(accepted + [change]),
-    owners_after(standing_owners(accepted), change),
-  )
-}
-
 proof fn listing_follows(registry: Plugins, accepted: [Change]) {
   require reflects(registry, accepted) and identical(registry.owners(), standing_owners(accepted))
 
   claim identical(registry.listing(), keys_to_list(accepted))
 
-  owners = registry.owners()
   prove every owner: Text {
     identical(registry.keys_of(owner), standing_keys(accepted, owner))
-  } by {
-    prove knows_owner(registry, accepted, owner)
   }
 
-  flat_map_same(
-    owners,
-    owner => registry.keys_of(owner),
-    owners,
-    owner => standing_keys(accepted, owner),
-  )
   prove every key: Text {
     (shown(registry.ranking(key)) is not none) == has_active_offer(accepted, key)
   } by {
     shown_if_offered(accepted, key, registry.ranking(key))
   }
-
-  filter_same(
-    without_repeats(registry.keys_of_all(owners)),
-    key => shown(registry.ranking(key)) is not none,
-    key => has_active_offer(accepted, key),
-  )
 }
 
 proof fn shown_if_offered(accepted: [Change], key: Text, ranking: Ranking) {
   require ranks_offers(accepted, key, ranking)
 
   claim (shown(ranking) is not none) == has_active_offer(accepted, key)
-
-  if ranking.find_where(contender => not contender.is_suspended) is some(at) {
-    prove offer(accepted, ranking[at].owner, key) == ranking[at]
-  }
 }
 
 proof fn leaving_commutes_for_owners(owners: [Text], change: Change, leaver: Text) {
@@ -57,7 +31,6 @@ proof fn leaving_commutes_for_owners(owners: [Text], change: Change, leaver: Tex
     if change.owner == leaver { rest } else { owners_after(rest, change) },
   )
 
-  filter_join(owners, [change.owner], other => other != leaver)
   filters_commute(owners, other => other != change.owner, other => other != leaver)
 }
 
@@ -109,8 +82,6 @@ proof fn overlaps_agree(items: [Text], f: fn(Text) -> Bool, g: fn(Text) -> Bool)
     items.filter(g).filter(item => items.filter(f).has(item)),
   )
 
-  filter_is(items, f)
-  filter_is(items, g)
   filter_same(items.filter(f), item => items.filter(g).has(item), g)
   filter_same(items.filter(g), item => items.filter(f).has(item), f)
   filters_commute(items, f, g)

@@ -52,10 +52,12 @@ proof fn closing_keeps_links<Owner: Key>(
 
   claim are_linked(after, order.without(gap))
 
+  // Those before the gap keep their positions.
   prove every at in 0..gap { is_linked_at(after, order.without(gap), at) } by {
     prove is_linked_at(before, order, at)
   }
 
+  // Those after it move up by one.
   prove every at in gap..order.size - 1 { is_linked_at(after, order.without(gap), at) } by {
     prove is_linked_at(before, order, at + 1)
   }

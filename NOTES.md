@@ -10,12 +10,18 @@ None.
    included, is as if only the other owners' accepted changes had been made.
 3. Resuming an owner puts it back where it would be if it had never been suspended.
 4. Nobody shares a key that is claimed as exclusive.
-5. A bundle is accepted whole, or else refused with nothing changed.
+5. A bundle is accepted whole, or else refused with nothing changed. If it was a replacement, the
+   old bundle still stands.
 6. A change reports every key whose visible value changed, and no other.
 7. Every value that is registered on a key is either its winner or listed among its hidden
    contenders.
 8. Suspending or resuming an owner never changes the order of two keys that are visible both before
    and after.
+9. After a replacement, the contenders and the visible keys, each in their order, are those of a
+   fresh registry where the same owners registered their present bundles in the same order, and the
+   same ones were suspended.
+10. Reading an owner's bundle, replacing it, and at once putting back what was read succeeds, and
+    everything then reads as it did before.
 
 ## Other rules
 - A claim on a key that another owner offers is refused.
@@ -23,8 +29,14 @@ None.
 - A refused bundle doesn't come back when the owner in its way leaves.
 - A change is judged by `==`. A new winner with an equal value isn't reported, and nor is -0.0
   taking over from 0.0. A NaN, or a record that holds one, is reported whenever its owner starts or
-  stops winning the key, even against another NaN, and never while it stays the winner.
-- `hidden` needs values that can be copied. The other calls, `visible_keys` among them, don't.
+  stops winning the key, even against another NaN. While its owner stays the winner, it's reported
+  only when that owner's bundle is replaced.
+- `hidden` and `bundle` need values that can be copied. The other calls, `visible_keys`, `replace`
+  and `owners` among them, don't.
+- A replacement isn't a registration. The owner keeps its status, and its place for ties and for the
+  order of keys, even on a key that is new to it or whose priority changes.
+- A replacement is judged against the other owners alone. Its claims hold at once, even if the owner
+  is suspended, and those that it drops are freed at once.
 - Suspending a suspended owner, or resuming an active one, succeeds and changes nothing. One resume
   undoes any number of suspensions.
 - An owner that is withdrawn and registers again counts as the latest, and starts out active.

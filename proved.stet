@@ -67,7 +67,7 @@ pub fn keys_stand_where_first_offered(history: [Change]) -> (Plugins, List<Chang
 
 fn replay(history: [Change]) -> (Plugins, List<Change>) {
   claim reflects(result.0, result.1)
-  claim identical(result.0.owners(), standing_owners(result.1))
+  claim identical(result.0.owner_order(), standing_owners(result.1))
 
   var registry = Plugins.new(), accepted = List<Change>()
   for change in history {
@@ -75,7 +75,7 @@ fn replay(history: [Change]) -> (Plugins, List<Change>) {
     invariant reflects(registry, accepted)
 
     // The owners are in the order of their latest registrations.
-    invariant identical(registry.owners(), standing_owners(accepted))
+    invariant identical(registry.owner_order(), standing_owners(accepted))
 
     apply_and_record(edit registry, edit accepted, change)
   }
@@ -85,10 +85,10 @@ fn replay(history: [Change]) -> (Plugins, List<Change>) {
 
 fn apply_and_record(edit registry: Plugins, edit accepted: List<Change>, change: Change) {
   proved require reflects(registry, accepted)
-  proved require identical(registry.owners(), standing_owners(accepted))
+  proved require identical(registry.owner_order(), standing_owners(accepted))
 
   claim reflects(registry, accepted)
-  claim identical(registry.owners(), standing_owners(accepted))
+  claim identical(registry.owner_order(), standing_owners(accepted))
   claim accepted
     == if is_allowed(old registry, change) { old accepted + [change] } else { old accepted }
 
@@ -145,7 +145,7 @@ fn apply_unless_by(edit actual: Plugins, edit smaller: Plugins, change: Change, 
     leaving_commutes(before.ranking(key), key, change, leaver)
   }
 
-  proof leaving_commutes_for_owners(actual.owners(), change, leaver)
+  proof leaving_commutes_for_owners(actual.owner_order(), change, leaver)
   proof leaving_makes_room(smaller, actual, change, leaver)
   if apply(edit actual, change) and change.owner != leaver { _ = apply(edit smaller, change) }
 }
@@ -242,7 +242,7 @@ fn apply(edit registry: Plugins, change: Change) -> Bool {
   }
 
   claim if result {
-    identical(registry.owners(), owners_after((old registry).owners(), change))
+    identical(registry.owner_order(), owners_after((old registry).owner_order(), change))
   }
 
   match change.action {
@@ -273,6 +273,8 @@ fn make_every_call<Owner: Key + Copy + Owned, K: Key + Copy + Owned, Value: Equa
   _ = registry.winner(entry.key)
   _ = registry.hidden(entry.key)
   _ = registry.status(owner)
+  _ = registry.owners()
+  _ = registry.bundle(owner)
   _ = registry.visible_keys()
   _ = registry.suspend(owner)
   _ = registry.resume(owner)
@@ -289,7 +291,7 @@ pub spec fn are_alike(a: Plugins, b: Plugins) -> Bool {
 
 // Whether two registries have the same owners in the same order, each with the same keys.
 pub spec fn place_keys_alike(a: Plugins, b: Plugins) -> Bool {
-  identical(a.owners(), b.owners())
+  identical(a.owner_order(), b.owner_order())
     and every owner: Text { identical(a.keys_of(owner), b.keys_of(owner)) }
 }
 
@@ -300,7 +302,7 @@ spec fn lacks_only(smaller: Plugins, larger: Plugins, owner: Text) -> Bool {
 }
 
 spec fn places_all_but(smaller: Plugins, larger: Plugins, owner: Text) -> Bool {
-  identical(smaller.owners(), larger.owners().filter(other => other != owner))
+  identical(smaller.owner_order(), larger.owner_order().filter(other => other != owner))
     and smaller.has_new_keys(larger, owner, [])
 }
 

@@ -70,7 +70,7 @@ pub type Registry<Owner: Key + Copy + Owned, K: Key + Copy + Owned, Value: Equal
   claim every owner: Owner { has_no_repeats(@keys_of(owner)) }
 
   // The roster has the owners that are registered now, and none that have left.
-  claim every owner: Owner { @owners().has(owner) == (@status(owner) is not none) }
+  claim every owner: Owner { @owner_order().has(owner) == (@status(owner) is not none) }
 
   // A contender is suspended exactly when its owner is.
   claim every owner: Owner {
@@ -93,7 +93,7 @@ pub type Registry<Owner: Key + Copy + Owned, K: Key + Copy + Owned, Value: Equal
 pub fn Registry.new() -> Registry<Owner, K, Value> {
   claim every key: K { result.ranking(key).size == 0 }
   claim every owner: Owner { result.status(owner) is none }
-  claim result.owners().size == 0
+  claim result.owner_order().size == 0
 
   Registry { stacks: Map(), registrations: Map(), roster: Roster() }
 }
@@ -117,7 +117,10 @@ pub fn Registry.register(
   }
 
   claim if succeeds { @has_new_keys(old self, old owner, keys_in(old bundle)) }
-  claim if succeeds { identical(@owners(), (old self).owners() + [old owner]) }
+  claim if succeeds {
+    identical(@owner_order(), (old self).owner_order() + [old owner])
+  }
+
   claim if succeeds { lists_changes(result, keys_in(old bundle), old self, self) }
 
   if @refusal(owner, bundle) is some(refusal) { fail refusal }
@@ -169,7 +172,7 @@ pub fn Registry.withdraw(edit self, owner: Owner) -> List<K> fails UnknownOwner 
 
   claim if succeeds { @has_new_keys(old self, owner, []) }
   claim if succeeds {
-    identical(@owners(), (old self).owners().filter(other => other != owner))
+    identical(@owner_order(), (old self).owner_order().filter(other => other != owner))
   }
 
   claim if succeeds {
@@ -239,7 +242,7 @@ pub fn Registry.suspend(edit self, owner: Owner) -> List<K> fails UnknownOwner {
   claim fails == ((old self).status(owner) is none)
   claim if succeeds { @differs_only_in_status(old self, owner, :suspended) }
   claim @has_new_keys(old self, owner, (old self).keys_of(owner))
-  claim identical(@owners(), (old self).owners())
+  claim identical(@owner_order(), (old self).owner_order())
   claim if succeeds { lists_changes(result, @keys_of(owner), old self, self) }
 
   @set_status(owner, :suspended)
@@ -252,7 +255,7 @@ pub fn Registry.resume(edit self, owner: Owner) -> List<K> fails UnknownOwner {
   claim fails == ((old self).status(owner) is none)
   claim if succeeds { @differs_only_in_status(old self, owner, :active) }
   claim @has_new_keys(old self, owner, (old self).keys_of(owner))
-  claim identical(@owners(), (old self).owners())
+  claim identical(@owner_order(), (old self).owner_order())
   claim if succeeds { lists_changes(result, @keys_of(owner), old self, self) }
 
   @set_status(owner, :active)
@@ -260,6 +263,31 @@ pub fn Registry.resume(edit self, owner: Owner) -> List<K> fails UnknownOwner {
 
 // Returns none if the owner isn't registered.
 pub fn Registry.status(self, owner: Owner) -> Status? { @registrations.get(owner)?.status }
+
+// Returns the registered owners, earliest registration first, including those that are suspended.
+pub fn Registry.owners(self) -> List<Owner> {
+  claim never panics
+  claim terminates
+  claim identical(result, @owner_order())
+
+  @roster.list()
+}
+
+// Returns an owner's entries as they were last accepted, whether they're winning, hidden or
+// suspended. Returns none if the owner isn't registered.
+pub fn Registry.bundle<Owner, K, Value: Copy>(self, owner: Owner) -> List<Entry<K, Value>>? {
+  registration = try @registrations.get(owner)
+
+  var entries = List<Entry<K, Value>>()
+  for key in registration.keys {
+    stack = @stacks.get(key) else panic("each key in an accepted bundle has a stack")
+    place = stack.position(owner) else panic("an owner is in the stack of each key in its bundle")
+    Contender { value, priority, is_exclusive, .. } = stack.contenders[place]
+    entries.push(Entry { key, value, priority, is_exclusive })
+  }
+
+  entries
+}
 
 // Returns the value that a key shows.
 pub fn Registry.get(self, key: K) -> read Value? {
@@ -326,7 +354,7 @@ pub fn Registry.visible_keys(self) -> Set<K> {
 // Returns every key that is offered, visible or not, in the order that they're first met.
 fn Registry.offered_keys(self) -> Set<K> {
   claim never panics
-  claim identical(members(result), without_repeats(@keys_of_all(@owners())))
+  claim identical(members(result), without_repeats(@keys_of_all(@owner_order())))
 
   var keys = Set<K>()
   owners = @roster.list()
@@ -354,7 +382,7 @@ fn Registry.set_status(edit self, owner: Owner, status: Status) -> List<K> fails
   claim fails == ((old self).status(owner) is none)
   claim if succeeds { @differs_only_in_status(old self, owner, status) }
   claim @has_new_keys(old self, owner, (old self).keys_of(owner))
-  claim identical(@owners(), (old self).owners())
+  claim identical(@owner_order(), (old self).owner_order())
   claim if succeeds { lists_changes(result, @keys_of(owner), old self, self) }
 
   edit registration = @registrations.get(owner) else fail UnknownOwner {}

@@ -2,7 +2,8 @@
 part of proved
 
 proof fn listing_follows(registry: Plugins, accepted: [Change]) {
-  require reflects(registry, accepted) and identical(registry.owners(), standing_owners(accepted))
+  require reflects(registry, accepted)
+    and identical(registry.owner_order(), standing_owners(accepted))
 
   claim identical(registry.listing(), keys_to_list(accepted))
 
@@ -41,9 +42,14 @@ proof fn filters_commute(items: [Text], f: fn(Text) -> Bool, g: fn(Text) -> Bool
 proof fn same_places(a: Plugins, b: Plugins) {
   require place_keys_alike(a, b)
 
-  claim identical(a.keys_of_all(a.owners()), b.keys_of_all(b.owners()))
+  claim identical(a.keys_of_all(a.owner_order()), b.keys_of_all(b.owner_order()))
 
-  flat_map_same(a.owners(), owner => a.keys_of(owner), b.owners(), owner => b.keys_of(owner))
+  flat_map_same(
+    a.owner_order(),
+    owner => a.keys_of(owner),
+    b.owner_order(),
+    owner => b.keys_of(owner),
+  )
 }
 
 proof fn alike_list_alike(a: Plugins, b: Plugins) {
@@ -53,7 +59,7 @@ proof fn alike_list_alike(a: Plugins, b: Plugins) {
 
   same_places(a, b)
   filter_same(
-    without_repeats(a.keys_of_all(a.owners())),
+    without_repeats(a.keys_of_all(a.owner_order())),
     key => shown(a.ranking(key)) is not none,
     key => shown(b.ranking(key)) is not none,
   )
@@ -70,7 +76,7 @@ proof fn common_keys_keep_order(a: Plugins, b: Plugins) {
 
   same_places(a, b)
   overlaps_agree(
-    without_repeats(a.keys_of_all(a.owners())),
+    without_repeats(a.keys_of_all(a.owner_order())),
     key => shown(a.ranking(key)) is not none,
     key => shown(b.ranking(key)) is not none,
   )

@@ -72,7 +72,7 @@ spec fn has_no_repeats<K: Equal>(keys: [K]) -> Bool {
 }
 
 // The owners that are registered now, earliest registration first.
-pub spec fn Registry.owners(self) -> [Owner] { @roster.order() }
+pub spec fn Registry.owner_order(self) -> [Owner] { @roster.order() }
 
 // The keys of some owners' bundles, one bundle after another.
 pub spec fn Registry.keys_of_all(self, owners: [Owner]) -> [K] {
@@ -81,7 +81,7 @@ pub spec fn Registry.keys_of_all(self, owners: [Owner]) -> [K] {
 
 // The keys that show a value, in order.
 pub spec fn Registry.listing(self) -> [K] {
-  without_repeats(@keys_of_all(@owners())).filter(key => shown(@ranking(key)) is not none)
+  without_repeats(@keys_of_all(@owner_order())).filter(key => shown(@ranking(key)) is not none)
 }
 
 // A set's keys, in its order.
@@ -307,7 +307,7 @@ proof fn lists_if_shown<Owner: Key + Copy + Owned, K: Key + Copy + Owned, Value:
   if registry.ranking(key).first() is some(top) {
     prove places_held(registry.ranking(key), top.owner) > 0
     prove registry.keys_of(top.owner).has(key)
-    prove registry.owners().has(top.owner)
-    prove registry.keys_of_all(registry.owners()).has(key)
+    prove registry.owner_order().has(top.owner)
+    prove registry.keys_of_all(registry.owner_order()).has(key)
   }
 }

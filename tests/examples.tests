@@ -214,6 +214,27 @@ test "withdrawing an owner frees its claims, but doesn't revive a refused bundle
   expect icons.register("rival", [exclusive("lock", "key")]) == ["lock"]
 }
 
+test "owners are listed earliest first, even if they're suspended or have empty bundles" {
+  var icons = three_deep()
+  _ = icons.register("idle", [])
+  _ = icons.suspend("theme")
+  expect icons.owners() == ["core", "theme", "seasonal", "idle"]
+  _ = icons.withdraw("core")
+  _ = icons.register("core", [])
+  expect icons.owners() == ["theme", "seasonal", "idle", "core"]
+}
+
+test "a bundle reads back as it was accepted, whether it's winning, hidden or suspended" {
+  var icons = three_deep()
+  bundle = [exclusive("lock", "padlock"), entry("save", "safe", -1), entry("open", "door")].list()
+  _ = icons.register("vault", bundle)
+  expect icons.bundle("vault") == bundle
+  _ = icons.suspend("vault")
+  expect icons.bundle("vault") == bundle
+  _ = icons.withdraw("vault")
+  expect icons.bundle("vault") is none
+}
+
 fn message(refusal: Refusal<Text, Text>) -> Text { "{refusal}" }
 
 test "a failure explains itself" {
@@ -249,12 +270,13 @@ Command is Equal {
   fn equals(self, other: Command) -> Bool { @name == other.name }
 }
 
-test "every call but hidden works for values that can't be copied" {
+test "every call but hidden and bundle works for values that can't be copied" {
   var commands = Registry<Text, Text, Command>.new()
   value = Command { name: "disk", handle: Handle {} }
   expect commands.register("core", [Entry { key: "save", value }]) == ["save"]
   expect commands.get("save")?.name == "disk" and commands.winner("save")?.owner == "core"
   expect commands.visible_keys().keys() == ["save"] and commands.status("core") == :active
+  expect commands.owners() == ["core"]
   expect commands.suspend("core") == ["save"] and commands.resume("core") == ["save"]
   expect commands.withdraw("core") == ["save"]
 }

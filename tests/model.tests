@@ -138,8 +138,10 @@ test "every answer matches the model's" (steps: List<Step>) {
     }
 
     expect registry.visible_keys().keys() == model.visible_keys()
+    expect registry.owners() == model.accepted.map(accepted => accepted.owner)
     for owner in Plugin.all {
-      expect registry.status(owner) == model.accepted.first_where(it => it.owner == owner)?.status
+      own = model.accepted.first_where(accepted => accepted.owner == owner)
+      expect registry.status(owner) == own?.status and registry.bundle(owner) == own?.bundle
     }
   }
 }

@@ -1,26 +1,42 @@
-// The terms that claims use for a roster's links. None of this is compiled.
+// The terms that claims use for a roster's links and numbers. None of this is compiled.
 part of roster
 
 // Whether each owner links to those beside it in the order, and to none at either end.
-spec fn are_linked<Owner: Key>(all: Map<Owner, Neighbors<Owner>>, order: [Owner]) -> Bool {
+spec fn are_linked<Owner: Key>(all: Map<Owner, Node<Owner>>, order: [Owner]) -> Bool {
   every at in 0..order.size { is_linked_at(all, order, at) }
 }
 
-spec fn is_linked_at<Owner: Key>(
-  all: Map<Owner, Neighbors<Owner>>,
-  order: [Owner],
-  at: Int,
-) -> Bool {
+spec fn is_linked_at<Owner: Key>(all: Map<Owner, Node<Owner>>, order: [Owner], at: Int) -> Bool {
   order.get(at) is some(owner)
     and all.get(owner) is some(found)
     and found.earlier == order.get(at - 1)
     and found.later == order.get(at + 1)
 }
 
-// Whether a leaver's two neighbors now link to each other, and every other link is as it was.
+// Whether the numbers rise along the order, and stay below the next one to be given out.
+spec fn are_numbered<Owner: Key>(all: Map<Owner, Node<Owner>>, order: [Owner], next: Int) -> Bool {
+  every at, owner in order {
+    number_of(all, owner) < next
+      and every before in 0..at { number_of(all, order[before]) < number_of(all, owner) }
+  }
+}
+
+spec fn number_of<Owner: Key>(all: Map<Owner, Node<Owner>>, owner: Owner) -> Int {
+  all.get(owner)?.number else -1
+}
+
+pub spec fn comes_after<Owner: Equal>(order: [Owner], owner: Owner, other: Owner) -> Bool {
+  position_in(order, owner) > position_in(order, other)
+}
+
+pub spec fn position_in<Owner: Equal>(order: [Owner], owner: Owner) -> Int {
+  order.find(owner) else -1
+}
+
+// Whether a leaver's two neighbors now link to each other, and all else is as it was.
 spec fn closes_gap<Owner: Key>(
-  before: Map<Owner, Neighbors<Owner>>,
-  after: Map<Owner, Neighbors<Owner>>,
+  before: Map<Owner, Node<Owner>>,
+  after: Map<Owner, Node<Owner>>,
   leaver: Owner,
   earlier: Owner?,
   later: Owner?,
@@ -30,6 +46,7 @@ spec fn closes_gap<Owner: Key>(
       after.get(owner) is some(now)
         and now.earlier == (if later == some(owner) { earlier } else { was.earlier })
         and now.later == (if earlier == some(owner) { later } else { was.later })
+        and now.number == was.number
     }
   }
 }
@@ -42,8 +59,8 @@ proof fn leaves_from<Owner: Equal>(order: [Owner], at: Int) {
 }
 
 proof fn closing_keeps_links<Owner: Key>(
-  before: Map<Owner, Neighbors<Owner>>,
-  after: Map<Owner, Neighbors<Owner>>,
+  before: Map<Owner, Node<Owner>>,
+  after: Map<Owner, Node<Owner>>,
   order: [Owner],
   gap: Int,
 ) {
@@ -60,5 +77,25 @@ proof fn closing_keeps_links<Owner: Key>(
   // Those after it move up by one.
   prove every at in gap..order.size - 1 { is_linked_at(after, order.without(gap), at) } by {
     prove is_linked_at(before, order, at + 1)
+  }
+}
+
+proof fn closing_keeps_numbers<Owner: Key>(
+  before: Map<Owner, Node<Owner>>,
+  after: Map<Owner, Node<Owner>>,
+  order: [Owner],
+  gap: Int,
+  next: Int,
+) {
+  require 0 <= gap < order.size and order.all_distinct(owner => owner) and are_linked(before, order)
+  require closes_gap(before, after, order[gap], order.get(gap - 1), order.get(gap + 1))
+  require are_numbered(before, order, next)
+
+  claim are_numbered(after, order.without(gap), next)
+
+  prove every at in 0..order.size {
+    if at != gap { number_of(after, order[at]) == number_of(before, order[at]) }
+  } by {
+    prove is_linked_at(before, order, at)
   }
 }

@@ -2,6 +2,8 @@
 
 part terms/ranking
 
+import ./roster { Roster }
+
 // One owner's value for a key.
 pub data Contender<Owner, Value> {
   owner: Owner,
@@ -11,8 +13,8 @@ pub data Contender<Owner, Value> {
   is_suspended: Bool = false,
 }
 
-// The strongest contender comes first. That order is the only record of who registered when, so a
-// contender that has left the stack leaves no trace, and one that is suspended stays in its place.
+// The strongest contender comes first. One that has left the stack leaves no trace, and one that is
+// suspended stays in its place.
 pub type Stack<Owner: Key + Owned, Value: Equal + Owned> {
   pub readonly contenders: List<Contender<Owner, Value>>,
 }
@@ -49,6 +51,44 @@ pub fn Stack.add(edit self, take contender: Contender<Owner, Value>) -> Bool {
   proof splits_at(@contenders, at, contender.priority)
   @contenders.insert(at, contender)
   @makes_a_difference(at)
+}
+
+// Adds a contender in place of any that its owner has here. The roster breaks its ties. Returns
+// whether the visible value changed.
+pub fn Stack.put<Owner: Copy, Value>(
+  edit self,
+  take contender: Contender<Owner, Value>,
+  roster: Roster<Owner>,
+) -> Bool {
+  // If the owner was winning, this holds the value that the key showed.
+  var old_winner: Contender<Owner, Value>? = none
+  if @position(contender.owner) is some(place) {
+    was_winning = @contenders.find_where(other => not other.is_suspended) == place
+    replaced = @contenders.remove(place)
+    if was_winning { old_winner = replaced }
+  }
+
+  at = @place_for(contender, roster)
+  @contenders.insert(at, contender)
+  if old_winner is some(was) {
+    winner = @winner() else return true
+    return winner.value != was.value
+  }
+
+  not @contenders[at].is_suspended and @makes_a_difference(at)
+}
+
+// Returns the position just below all those that outrank a contender.
+inline fn Stack.place_for<Owner: Copy, Value>(
+  self,
+  contender: Contender<Owner, Value>,
+  roster: Roster<Owner>,
+) -> Int {
+  @contenders.partition_point(other => if other.priority == contender.priority {
+    roster.is_later(other.owner, contender.owner)
+  } else {
+    other.priority > contender.priority
+  })
 }
 
 // Returns none if the owner doesn't contend for this key. It's inline so that a caller knows the

@@ -123,6 +123,7 @@ pub fn Registry.register(
 
   claim if succeeds { lists_changes(result, keys_in(old bundle), old self, self) }
 
+  if @registrations.has(owner) { fail :already_registered }
   if @refusal(owner, bundle) is some(refusal) { fail refusal }
 
   var keys = List<K>(), changed = List<K>()
@@ -158,6 +159,25 @@ pub fn Registry.register(
   changed
 }
 
+// Swaps a registered owner's whole bundle, or else refuses the new one and changes nothing. The
+// owner keeps its status, and its place among the owners. Returns the keys whose visible value
+// changed: those in the new bundle, in its order, and then the dropped ones, in the old bundle's.
+pub fn Registry.replace(edit self, owner: Owner, take bundle: List<Entry<K, Value>>) -> List<K>
+    fails UnknownOwner | Refusal<Owner, K> {
+  registration = @registrations.get(owner) else fail UnknownOwner {}
+  if @refusal(owner, bundle) is some(refusal) { fail refusal }
+
+  status = registration.status
+  keys = bundle.map(entry => entry.key)
+  kept = Set.of(keys)
+  dropped = registration.keys.filter(key => not kept.has(key))
+
+  var changed = put_entries(edit @stacks, @roster, owner, status, bundle)
+  changed.append(remove_entries(edit @stacks, owner, dropped))
+  @registrations.put(owner, Registration { keys, status })
+  changed
+}
+
 // Removes an owner and its bundle. Returns the keys whose visible value changed, in the bundle's
 // order.
 pub fn Registry.withdraw(edit self, owner: Owner) -> List<K> fails UnknownOwner {
@@ -181,34 +201,7 @@ pub fn Registry.withdraw(edit self, owner: Owner) -> List<K> fails UnknownOwner 
 
   registration = @registrations.swap_remove(owner) else fail UnknownOwner {}
   @roster.remove(owner)
-
-  var changed = List<K>()
-  for at, key in registration.keys {
-    invariant lists_changes_in(changed, old @stacks, @stacks)
-    invariant has_no_empty_stack(@stacks)
-    invariant has_no_repeats(changed) and keeps_order(changed, registration.keys[..at])
-    invariant every other: K {
-      identical(
-        ranking_in(@stacks, other),
-        if registration.keys[..at].has(other) {
-          without((old self).ranking(other), owner)
-        } else {
-          (old self).ranking(other)
-        },
-      )
-    }
-
-    proof occurs_once(registration.keys, at)
-    proof order_extends(changed, registration.keys[..at], key)
-    prove places_held(ranking_in(@stacks, key), owner) == 1
-    prove identical(ranking_in(@stacks, key), (old self).ranking(key))
-    spec before = @stacks
-    edit stack = @stacks.get(key) else panic("each key in an accepted bundle has a stack")
-    place = stack.position(owner) else panic("an owner is in the stack of each key in its bundle")
-    if stack.remove(place) { changed.push(key) }
-    if stack.contenders.is_empty() { _ = @stacks.swap_remove(key) }
-    prove differ_only_at(before, @stacks, key)
-  }
+  changed = remove_entries(edit @stacks, owner, registration.keys)
 
   prove every key: K {
     identical(ranking_in(@stacks, key), without((old self).ranking(key), owner))
@@ -418,13 +411,12 @@ fn Registry.set_status(edit self, owner: Owner, status: Status) -> List<K> fails
   changed
 }
 
-// Returns the first reason to refuse a bundle, if there is one.
+// Returns the first reason to refuse one of a bundle's entries, if there is one. Whatever the owner
+// offers now doesn't count.
 fn Registry.refusal(self, owner: Owner, bundle: [Entry<K, Value>]) -> Refusal<Owner, K>? {
   claim (result is none) == @accepts(owner, bundle)
   claim if result is some(reason) { @is_first_reason(reason, owner, bundle) }
   claim if result is some(reason) { @blames_fairly(reason, bundle) }
-
-  if @registrations.has(owner) { return :already_registered }
 
   var seen = Set<K>()
   for at, entry in bundle {
@@ -433,21 +425,78 @@ fn Registry.refusal(self, owner: Owner, bundle: [Entry<K, Value>]) -> Refusal<Ow
 
     // Both entries would be equally recent, so a tie between them would have no winner.
     if not seen.add(entry.key) { return :repeated_key(entry.key) }
-    if @clash(entry) is some(clash) { return clash }
+    if @clash(owner, entry) is some(clash) { return clash }
   }
 
   none
 }
 
 // Suspended contenders count here, so that resuming an owner can never cause a clash.
-fn Registry.clash(self, entry: Entry<K, Value>) -> Refusal<Owner, K>? {
+fn Registry.clash(self, owner: Owner, entry: Entry<K, Value>) -> Refusal<Owner, K>? {
   claim (result is none) == has_room_for(@ranking(entry.key), entry)
   claim result == clash_in(@ranking(entry.key), entry)
   claim if result is some(reason) { @blames_fairly(reason, [entry]) }
 
-  // An exclusive contender is alone in its stack, so only the first needs looking at.
-  rival = try (try @stacks.get(entry.key)).contenders.first()
+  // An exclusive contender is alone in its stack, so only the first rival needs looking at.
+  rival = try (try @stacks.get(entry.key)).contenders.first_where(other => other.owner != owner)
   if rival.is_exclusive { return :claimed(entry.key, rival.owner) }
   if entry.is_exclusive { return :in_use(entry.key, rival.owner) }
   none
+}
+
+// Puts each of an owner's entries in its key's stack, in place of any that the owner had there.
+// Returns the keys whose visible value changed.
+fn put_entries<Owner: Key + Copy + Owned, K: Key + Copy + Owned, Value: Equal + Owned>(
+  edit stacks: Map<K, Stack<Owner, Value>>,
+  roster: Roster<Owner>,
+  owner: Owner,
+  status: Status,
+  take bundle: List<Entry<K, Value>>,
+) -> List<K> {
+  var changed = List<K>()
+  for entry in take bundle {
+    Entry { key, value, priority, is_exclusive } = take entry
+    is_suspended = status == :suspended
+    contender = Contender { owner, value, priority, is_exclusive, is_suspended }
+    if stacks.get_or_insert(key, Stack()).put(contender, roster) { changed.push(key) }
+  }
+
+  changed
+}
+
+// Takes an owner out of the stacks of these keys. Returns those whose visible value changed.
+fn remove_entries<Owner: Key + Owned, K: Key + Copy + Owned, Value: Equal + Owned>(
+  edit stacks: Map<K, Stack<Owner, Value>>,
+  owner: Owner,
+  keys: [K],
+) -> List<K> {
+  proved require has_no_repeats(keys) and has_no_empty_stack(stacks)
+  proved require every key in keys { places_held(ranking_in(stacks, key), owner) == 1 }
+
+  claim never panics
+  claim lists_changes_in(result, old stacks, stacks)
+  claim has_no_empty_stack(stacks)
+  claim has_no_repeats(result) and keeps_order(result, keys)
+  claim has_left(old stacks, stacks, owner, keys)
+
+  var changed = List<K>()
+  for at, key in keys {
+    invariant lists_changes_in(changed, old stacks, stacks)
+    invariant has_no_empty_stack(stacks)
+    invariant has_no_repeats(changed) and keeps_order(changed, keys[..at])
+    invariant has_left(old stacks, stacks, owner, keys[..at])
+
+    proof occurs_once(keys, at)
+    proof order_extends(changed, keys[..at], key)
+    prove identical(ranking_in(stacks, key), ranking_in(old stacks, key))
+    prove places_held(ranking_in(stacks, key), owner) == 1
+    spec before = stacks
+    edit stack = stacks.get(key) else panic("each key in an accepted bundle has a stack")
+    place = stack.position(owner) else panic("an owner is in the stack of each key in its bundle")
+    if stack.remove(place) { changed.push(key) }
+    if stack.contenders.is_empty() { _ = stacks.swap_remove(key) }
+    prove differ_only_at(before, stacks, key)
+  }
+
+  changed
 }

@@ -43,6 +43,21 @@ spec fn lists_changes_in<Owner: Key + Owned, K: Key, Value: Equal + Owned>(
   }
 }
 
+// Whether an owner has left the stacks of these keys, and the others are as they were.
+spec fn has_left<Owner: Key + Owned, K: Key, Value: Equal + Owned>(
+  before: Map<K, Stack<Owner, Value>>,
+  after: Map<K, Stack<Owner, Value>>,
+  owner: Owner,
+  keys: [K],
+) -> Bool {
+  every key: K {
+    identical(
+      ranking_in(after, key),
+      if keys.has(key) { without(ranking_in(before, key), owner) } else { ranking_in(before, key) },
+    )
+  }
+}
+
 // The keys of an owner's bundle, in the bundle's order.
 pub spec fn Registry.keys_of(self, owner: Owner) -> [K] {
   if @registrations.get(owner) is some(registration) { registration.keys } else { [] }

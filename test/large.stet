@@ -15,6 +15,14 @@ fn exercise(owner_count: Size, key_count: Size) {
   insist(keys.all(key => registry.hidden(key).size == latest), "all the others are hidden")
   insist(registry.visible_keys().keys() == keys, "every key is visible, in the bundles' order")
 
+  for owner in 0..owner_count {
+    saved = registry.bundle(owner) else panic("every owner is registered")
+    expected = if owner == latest { key_count } else { 0 }
+    insist(registry.replace(owner, saved).is_empty(), "reloading a bundle changes nothing")
+    insist(registry.replace(owner, []).size == expected, "only the winner's keys are missed")
+    insist(registry.replace(owner, saved).size == expected, "an owner goes back to its place")
+  }
+
   for owner in reverse 0..owner_count {
     insist(registry.suspend(owner) == keys, "suspending the winner changes every key")
   }
@@ -53,6 +61,29 @@ fn come_and_go(owner_count: Size) {
   Console.print("owners {owner_count}, each with its own key: {Clock.monotonic() - started}")
 }
 
+// Each owner in turn ties with the first and the last on one key, and then drops it. This would
+// take hours if breaking a tie visited the owners in between.
+fn tie_from_afar(owner_count: Size) {
+  started = Clock.monotonic()
+  var registry = Registry<Int, Text, Int>.new()
+  for owner in 0..owner_count { _ = registry.register(owner, []) }
+
+  latest = owner_count - 1
+  for owner in [latest, 0] {
+    _ = registry.replace(owner, [Entry { key: "save", value: owner }])
+  }
+
+  for owner in 1..latest {
+    _ = registry.replace(owner, [Entry { key: "save", value: owner }])
+    insist(registry.hidden("save").map(it => it.owner) == [owner, 0], "it lands between the two")
+    insist(registry.bundle(owner)?.size == 1, "its bundle reads back")
+    _ = registry.replace(owner, [])
+  }
+
+  insist(registry.owners() == List.filled_by(owner_count, owner => owner), "no owner has moved")
+  Console.print("owners {owner_count}, each replaced twice: {Clock.monotonic() - started}")
+}
+
 fn insist(holds: Bool, rule: Str) {
   if not holds { panic("expected that {rule}") }
 }
@@ -62,4 +93,5 @@ fn main() {
   exercise(1, 1_000_000)
   exercise(10_000, 1)
   come_and_go(1_000_000)
+  tie_from_afar(1_000_000)
 }

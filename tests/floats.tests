@@ -37,6 +37,25 @@ test "equal floats take over from each other without a change, even the two zero
   expect handovers(gain(below), gain(above)) == never_changed
 }
 
+// The same, by replacements: one gains the key, lowers its priority, raises it, and drops the key.
+fn swaps<Value: Equal + Copy + Owned>(below: Value, above: Value) -> List<List<Text>> {
+  var gains = Registry<Text, Text, Value>.new(), reports = List<List<Text>>()
+  _ = gains.register("top", [])
+  _ = gains.register("core", offer(below))
+  reports.push(gains.replace("top", offer(above, 1)))
+  reports.push(gains.replace("top", offer(above)))
+  reports.push(gains.replace("top", offer(above, 1)))
+  reports.push(gains.replace("top", []))
+  reports
+}
+
+test "a replacement that hands a key to or from a NaN is a change, but not between zeros" {
+  (below, above) = each((nan, 1.0), (1.0, nan), (nan, nan))
+  expect swaps(below, above) == always_changed
+  expect swaps(gain(below), gain(above)) == always_changed
+  expect swaps(0.0, -0.0) == never_changed and swaps(gain(0.0), gain(-0.0)) == never_changed
+}
+
 // Shows and hides a key's only value in every way, and returns what each call reports.
 fn comings_and_goings<Value: Equal + Copy + Owned>(value: Value) -> List<List<Text>> {
   var gains = Registry<Text, Text, Value>.new(), reports = List<List<Text>>()
@@ -61,6 +80,11 @@ fn calls_around<Value: Equal + Copy + Owned>(winner: Value, loser: Value) -> Lis
 
   reported.append(gains.resume("winner"))
   reported.append(gains.register("loser", offer(loser)))
+  reported.append(gains.replace("loser", []))
+  reported.append(gains.replace("loser", offer(loser)))
+  reported.append(gains.replace("loser", offer(winner)))
+  reported.append(gains.replace("loser", offer(loser)))
+  reported.append(gains.replace("sleeper", offer(loser, 2)))
   reported.append(gains.suspend("loser"))
   reported.append(gains.resume("loser"))
   reported.append(gains.withdraw("loser"))

@@ -14,6 +14,9 @@ type Step =
   | register_one(Plugin, Offer)
   | register_two(Plugin, Offer, Offer)
   | register_any(Plugin, List<Offer>)
+  | replace_one(Plugin, Offer)
+  | replace_two(Plugin, Offer, Offer)
+  | replace_any(Plugin, List<Offer>)
   | withdraw(Plugin)
   | suspend(Plugin)
   | resume(Plugin)
@@ -78,6 +81,12 @@ fn Model.apply(edit self, step: Step) -> Outcome {
       if @refusal(owner, bundle_of(step)) is some(refusal) { return :refused(refusal) }
       @accepted.push(Accepted { owner, bundle: bundle_of(step), status: :active })
     }
+    :replace_one(_, _) | :replace_two(_, _, _) | :replace_any(_, _) => {
+      at = @accepted.find_where(accepted => accepted.owner == owner) else return :unknown_owner
+      others = Model { accepted: @accepted.filter(accepted => accepted.owner != owner) }
+      if others.refusal(owner, bundle_of(step)) is some(refusal) { return :refused(refusal) }
+      @accepted[at].bundle = bundle_of(step)
+    }
     :withdraw(_) | :suspend(_) | :resume(_) => {
       at = @accepted.find_where(accepted => accepted.owner == owner) else return :unknown_owner
       if step is :withdraw(_) {
@@ -90,24 +99,25 @@ fn Model.apply(edit self, step: Step) -> Outcome {
 
   // Every key is compared, and not just the owner's.
   changed = Slot.all.filter(key => @winner(key)?.value != before.winner(key)?.value)
-  own = (before.accepted + @accepted).first_where(accepted => accepted.owner == owner)
-    else panic("the owner was there before or after")
 
-  :changed(changed.sorted_by(key => own.bundle.find_where(entry => entry.key == key) else -1))
+  // The owner's new entries give the order, and then its old ones.
+  own = (@accepted + before.accepted).filter(it => it.owner == owner).flat_map(it => it.bundle)
+  :changed(changed.sorted_by(key => own.find_where(entry => entry.key == key) else -1))
 }
 
 fn owner_of(step: Step) -> Plugin {
   match step {
     :register_one(owner, _) | :register_two(owner, _, _) | :register_any(owner, _) => owner
+    :replace_one(owner, _) | :replace_two(owner, _, _) | :replace_any(owner, _) => owner
     :withdraw(owner) | :suspend(owner) | :resume(owner) => owner
   }
 }
 
 fn bundle_of(step: Step) -> Bundle {
   offers: List<Offer> = match step {
-    :register_one(_, offer) => [offer]
-    :register_two(_, first, second) => [first, second]
-    :register_any(_, all) => all
+    :register_one(_, offer) | :replace_one(_, offer) => [offer]
+    :register_two(_, first, second) | :replace_two(_, first, second) => [first, second]
+    :register_any(_, all) | :replace_any(_, all) => all
     :withdraw(_) | :suspend(_) | :resume(_) => []
   }
 
@@ -121,6 +131,11 @@ fn apply(edit registry: Slots, step: Step) -> Outcome {
     :withdraw(owner) => :changed(registry.withdraw(owner) catch _ { return :unknown_owner })
     :suspend(owner) => :changed(registry.suspend(owner) catch _ { return :unknown_owner })
     :resume(owner) => :changed(registry.resume(owner) catch _ { return :unknown_owner })
+    :replace_one(owner, _) | :replace_two(owner, _, _) | :replace_any(owner, _) => :changed(
+      registry.replace(owner, bundle_of(step)) catch failure {
+        return if failure is Refusal(refusal) { :refused(refusal) } else { :unknown_owner }
+      }
+    )
     else =>
       :changed(registry.register(owner_of(step), bundle_of(step)) catch e { return :refused(e) })
   }
@@ -162,10 +177,45 @@ test "withdrawing owners leaves what a history without them would have" (
     if registry.status(owner) is not none { _ = registry.withdraw(owner) }
   }
 
-  expect Slot.all.all(key => registry.winner(key) == without.winner(key))
-  expect Slot.all.all(key => registry.hidden(key) == without.hidden(key))
-  expect Plugin.all.all(owner => registry.status(owner) == without.status(owner))
-  expect registry.visible_keys().keys() == without.visible_keys().keys()
+  expect_alike(registry, without)
+}
+
+fn expect_alike(a: Slots, b: Slots) {
+  expect Slot.all.all(key => a.winner(key) == b.winner(key))
+  expect Slot.all.all(key => a.hidden(key) == b.hidden(key))
+  expect Plugin.all.all(owner => a.status(owner) == b.status(owner))
+  expect Plugin.all.all(owner => a.bundle(owner) == b.bundle(owner))
+  expect a.visible_keys().keys() == b.visible_keys().keys()
+  expect a.owners() == b.owners()
+}
+
+test "a registry reads like a fresh one that was given its present bundles" (steps: List<Step>) {
+  var registry = Slots.new()
+  for step in steps {
+    _ = apply(edit registry, step)
+    var fresh = Slots.new()
+    for owner in registry.owners() {
+      _ = fresh.register(owner, registry.bundle(owner) else panic("a listed owner has a bundle"))
+      if registry.status(owner) == :suspended { _ = fresh.suspend(owner) }
+    }
+
+    expect_alike(registry, fresh)
+  }
+}
+
+test "putting back the bundle that was read undoes a replacement" (steps: List<Step>) {
+  var registry = Slots.new()
+  for step in steps {
+    for owner in registry.owners() {
+      var restored = copy registry
+      saved = restored.bundle(owner) else panic("a listed owner has a bundle")
+      _ = restored.replace(owner, bundle_of(step)) catch _ { expect_alike(restored, registry) }
+      _ = restored.replace(owner, saved)
+      expect_alike(restored, registry)
+    }
+
+    _ = apply(edit registry, step)
+  }
 }
 
 test "suspending or resuming an owner never reorders keys" (steps: List<Step>) {
@@ -197,6 +247,40 @@ test "any change to any stack of four matches the model" {
       var registry_after = copy registry, model_after = copy model
       expect apply(edit registry_after, step) == model_after.apply(step)
       expect registry_after.winner(:save) == model_after.winner(:save)
+    }
+  }
+}
+
+fn plain_offer(key: Slot, value: Bool, priority: Small) -> Offer {
+  Offer { key, value, priority, coins: (false, false, false) }
+}
+
+// Random steps seldom land between two owners that tie, so this tries every way among three.
+test "any replacement among any three owners matches the model" {
+  var registry = Slots.new(), model = Model {}, steps = List<Step>()
+  owners = Plugin.all[..3]
+  offers = [
+    plain_offer(:open, false, 0),
+    plain_offer(:save, false, 0),
+    plain_offer(:save, false, 1),
+    plain_offer(:save, true, 0),
+    plain_offer(:save, true, 1),
+  ]
+
+  for owner in owners {
+    steps.push(:register_one(owner, offers[each(0..5)]))
+    if each(false, true) { steps.push(:suspend(owner)) }
+  }
+
+  for step in steps { expect apply(edit registry, step) == model.apply(step) }
+  for owner in owners {
+    for offer in offers {
+      var registry_after = copy registry, model_after = copy model
+      step = Step.replace_one(owner, offer)
+      expect apply(edit registry_after, step) == model_after.apply(step)
+      winner = model_after.winner(:save)
+      expect registry_after.winner(:save) == winner
+      expect registry_after.hidden(:save) == model_after.ranking(:save).filter(it => it != winner)
     }
   }
 }

@@ -14,7 +14,7 @@ stet add "$package" plugins/withdrawable
 cat > src/main.stet <<'END'
 must not panic
 
-import plugins/withdrawable { Entry, Registry }
+import plugins/withdrawable { Entry, Registry, UnknownOwner }
 
 data Plugin { name: Text, version: Int }
 type Slot = open | save | quit
@@ -24,6 +24,12 @@ fn main() {
   core = Plugin { name: "core", version: 1 }
   _ = menu.register(core, [Entry { key: :save, value: 1 }, Entry { key: :open, value: 2 }])
   _ = menu.suspend(core)
+  for plugin in menu.owners() {
+    saved = menu.bundle(plugin) else fail UnknownOwner {}
+    _ = menu.replace(plugin, [Entry { key: :quit, value: 3 }])
+    _ = menu.replace(plugin, saved)
+  }
+
   _ = menu.resume(core)
   for key in menu.visible_keys() { Console.print(key.name) }
   _ = menu.withdraw(core)

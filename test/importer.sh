@@ -1,5 +1,5 @@
 #!/bin/sh
-# Adds the package to a new program, as a user would, and releases the demo and README.md's example.
+# Adds the package to a new program, as users do, and releases the demo and README.md's examples.
 set -eu
 
 package=$PWD
@@ -23,7 +23,14 @@ release() {
 sed 's|^import withdrawable|import plugins/withdrawable|' "$package/demo/main.stet" > src/main.stet
 release
 
-sed -n '/^```stet$/,/^```$/p' "$package/README.md" | grep -v '^```' > src/main.stet
-release
-out/main > printed
-printf '[]\nsave is now disk\n' | diff - printed
+# Takes the example's number, and what it should print.
+example() {
+  awk -v wanted="$1" '/^```/ { inside = /stet/ && ++seen == wanted; next } inside' \
+    "$package/README.md" > src/main.stet
+  release
+  out/main > printed
+  printf "$2" | diff - printed
+}
+
+example 1 '[]\nsave is now disk\n'
+example 2 'upgraded: find, open\nrolled back: open, find\n'

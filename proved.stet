@@ -276,6 +276,7 @@ fn make_every_call<Owner: Key + Copy + Owned, K: Key + Copy + Owned, Value: Equa
   _ = registry.owners()
   _ = registry.bundle(owner)
   _ = registry.visible_keys()
+  _ = registry.replace(owner, [entry])
   _ = registry.suspend(owner)
   _ = registry.resume(owner)
   _ = registry.withdraw(owner)

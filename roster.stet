@@ -121,8 +121,11 @@ pub fn Roster.remove(edit self, owner: Owner) {
   @arrivals = proof_only(Arrivals { owners: order.without(at) })
 }
 
-// Whether one owner arrived after another. Both have to be on the roster.
+// Whether one owner arrived after another.
 pub fn Roster.is_later(self, owner: Owner, other: Owner) -> Bool {
+  proved require @order().has(owner) and @order().has(other)
+
+  claim never panics
   claim result == comes_after(@order(), owner, other)
 
   node = @nodes.get(owner) else panic("only owners on the roster are compared")

@@ -1,8 +1,8 @@
 // The contenders for one key.
 
-part terms/ranking
+part terms/ranking, proofs/ties
 
-import ./roster { Roster }
+import ./roster { Roster, comes_after, position_in }
 
 // One owner's value for a key.
 pub data Contender<Owner, Value> {
@@ -60,15 +60,29 @@ pub fn Stack.put<Owner: Copy, Value>(
   take contender: Contender<Owner, Value>,
   roster: Roster<Owner>,
 ) -> Bool {
+  proved require can_place(roster.order(), @contenders, contender.owner)
+
+  spec owner = old contender.owner
+  spec others = without(old @contenders, owner)
+
+  claim never panics
+  claim identical(@contenders, with_placed(others, old contender, roster.order()))
+  claim @contenders.size > 0
+  claim result == shows_replacement(old @contenders, @contenders, owner)
+
   // If the owner was winning, this holds the value that the key showed.
   var old_winner: Contender<Owner, Value>? = none
   if @position(contender.owner) is some(place) {
+    proof leaves_from(@contenders, place)
     was_winning = @contenders.find_where(other => not other.is_suspended) == place
     replaced = @contenders.remove(place)
     if was_winning { old_winner = replaced }
   }
 
+  prove identical(@contenders, others)
+  proof leaving_keeps_order(roster.order(), old @contenders, owner)
   at = @place_for(contender, roster)
+  proof placed_at(others, contender, roster.order(), at)
   @contenders.insert(at, contender)
   if old_winner is some(was) {
     winner = @winner() else return true
@@ -84,6 +98,12 @@ inline fn Stack.place_for<Owner: Copy, Value>(
   contender: Contender<Owner, Value>,
   roster: Roster<Owner>,
 ) -> Int {
+  proved require can_place(roster.order(), @contenders, contender.owner)
+
+  claim never panics
+  claim is_place_for(@contenders, contender, roster.order(), result)
+
+  proof unfold is_in_order(roster.order(), @contenders)
   @contenders.partition_point(other => if other.priority == contender.priority {
     roster.is_later(other.owner, contender.owner)
   } else {

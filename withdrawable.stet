@@ -3,7 +3,7 @@
 
 pub module
 
-part terms/registry
+part terms/registry, proofs/bundles
 
 // A panic partway through a change would leave a bundle half applied. The lookups that rely on
 // Registry's claims panic explicitly, or else an importer's release would have to prove those
@@ -12,8 +12,10 @@ must only panic explicitly
 
 import ./roster { Roster }
 import ./stack {
-  Stack, is_marked, leaving_keeps_marks, places_held, shown, shows_change, with_latest,
-  with_suspended, without,
+  Stack, arriving_keeps_order, can_place, is_in_order, is_marked, latest_is_placed,
+  leaving_keeps_marks, leaving_keeps_order, places_held, placing_adds, shown, shows_change,
+  shows_replacement, suspending_keeps_order, with_latest, with_placed, with_suspended,
+  withdrawing_keeps_order, without,
 }
 
 // One owner's value for a key.
@@ -79,6 +81,9 @@ pub type Registry<Owner: Key + Copy + Owned, K: Key + Copy + Owned, Value: Equal
     }
   }
 
+  // Contenders are ranked by priority, and then by which owner registered later.
+  claim every key: K { is_in_order(@owner_order(), @ranking(key)) }
+
   // Nobody shares a key that is claimed as exclusive, even with an owner that is suspended.
   claim every key: K { respects_claims(@ranking(key)) }
 
@@ -126,6 +131,7 @@ pub fn Registry.register(
   if @registrations.has(owner) { fail :already_registered }
   if @refusal(owner, bundle) is some(refusal) { fail refusal }
 
+  prove every entry in bundle { has_room_for(@ranking(entry.key), entry) }
   var keys = List<K>(), changed = List<K>()
   for at, entry in take bundle {
     invariant lists_changes_in(changed, old @stacks, @stacks)
@@ -154,6 +160,19 @@ pub fn Registry.register(
   }
 
   prove every key: K { keys.count_of(key) == entries_for(old bundle, key) }
+  prove every key: K {
+    is_in_order((old self).owner_order() + [owner], ranking_in(@stacks, key))
+  } by {
+    registering_keeps_order(
+      (old self).owner_order(),
+      (old self).ranking(key),
+      key,
+      owner,
+      old bundle,
+    )
+  }
+
+  proof registering_keeps_marks(old self, @stacks, owner, old bundle)
   @roster.add(owner)
   @registrations.put(owner, Registration { keys, status: :active })
   changed
@@ -164,6 +183,23 @@ pub fn Registry.register(
 // changed: those in the new bundle, in its order, and then the dropped ones, in the old bundle's.
 pub fn Registry.replace(edit self, owner: Owner, take bundle: List<Entry<K, Value>>) -> List<K>
     fails UnknownOwner | Refusal<Owner, K> {
+  claim never panics
+  claim (fails UnknownOwner) == ((old self).status(owner) is none)
+  claim succeeds == ((old self).status(owner) is not none and (old self).fits(owner, old bundle))
+  claim if fails Refusal(reason) { (old self).is_first_fault(reason, owner, old bundle) }
+  claim if fails Refusal(reason) { (old self).blames_fairly(reason, old bundle) }
+  claim if fails Refusal(reason) { not blames(reason, owner) }
+  claim @has_new_status(old self, owner, (old self).status(owner))
+  claim identical(@owner_order(), (old self).owner_order())
+  claim if succeeds {
+    every key: K {
+      identical(@ranking(key), (old self).ranking_with(owner, old bundle, key))
+    }
+  }
+
+  claim if succeeds { @has_new_keys(old self, owner, keys_in(old bundle)) }
+  claim if succeeds { lists_replacements(result, owner, old self, self) }
+
   registration = @registrations.get(owner) else fail UnknownOwner {}
   if @refusal(owner, bundle) is some(refusal) { fail refusal }
 
@@ -172,8 +208,20 @@ pub fn Registry.replace(edit self, owner: Owner, take bundle: List<Entry<K, Valu
   kept = Set.of(keys)
   dropped = registration.keys.filter(key => not kept.has(key))
 
+  prove identical(dropped, missing_from(keys, @keys_of(owner))) by {
+    filter_same(registration.keys, key => not kept.has(key), key => not keys.has(key))
+  }
+
+  proof distinct_keys_occur_once(bundle)
+  prove every key: K { can_place(@roster.order(), ranking_in(@stacks, key), owner) }
   var changed = put_entries(edit @stacks, @roster, owner, status, bundle)
-  changed.append(remove_entries(edit @stacks, owner, dropped))
+  spec halfway = @stacks
+  proof dropped_are_still_held(old self, halfway, owner, status, old bundle)
+  uncovered = remove_entries(edit @stacks, owner, dropped)
+  proof halves_replace(old self, halfway, @stacks, owner, status, old bundle)
+  proof reports_join(changed, keys, uncovered, dropped)
+  proof replacing_keeps_claims(old self, @stacks, owner, status, old bundle)
+  changed.append(uncovered)
   @registrations.put(owner, Registration { keys, status })
   changed
 }
@@ -205,6 +253,10 @@ pub fn Registry.withdraw(edit self, owner: Owner) -> List<K> fails UnknownOwner 
 
   prove every key: K {
     identical(ranking_in(@stacks, key), without((old self).ranking(key), owner))
+  }
+
+  prove every key: K { is_in_order(@roster.order(), ranking_in(@stacks, key)) } by {
+    withdrawing_keeps_order((old self).owner_order(), (old self).ranking(key), owner)
   }
 
   prove every other: Owner {
@@ -269,10 +321,22 @@ pub fn Registry.owners(self) -> List<Owner> {
 // Returns an owner's entries as they were last accepted, whether they're winning, hidden or
 // suspended. Returns none if the owner isn't registered.
 pub fn Registry.bundle<Owner, K, Value: Copy>(self, owner: Owner) -> List<Entry<K, Value>>? {
+  claim never panics
+  claim (result is none) == (@status(owner) is none)
+  claim if result is some(found) { identical(keys_in(found), @keys_of(owner)) }
+  claim if result is some(found) {
+    every entry in found { @has_entry(owner, entry) }
+  }
+
   registration = try @registrations.get(owner)
 
   var entries = List<Entry<K, Value>>()
-  for key in registration.keys {
+  for at, key in registration.keys {
+    invariant identical(keys_in(entries), registration.keys[..at])
+    invariant every entry in entries { @has_entry(owner, entry) }
+
+    proof occurs_once(registration.keys, at)
+    prove places_held(@ranking(key), owner) == 1
     stack = @stacks.get(key) else panic("each key in an accepted bundle has a stack")
     place = stack.position(owner) else panic("an owner is in the stack of each key in its bundle")
     Contender { value, priority, is_exclusive, .. } = stack.contenders[place]
@@ -408,20 +472,25 @@ fn Registry.set_status(edit self, owner: Owner, status: Status) -> List<K> fails
     prove differ_only_at(before, @stacks, key)
   }
 
+  prove every key: K { is_in_order(@roster.order(), ranking_in(@stacks, key)) } by {
+    suspending_keeps_order(@roster.order(), (old self).ranking(key), owner, status == :suspended)
+  }
+
   changed
 }
 
 // Returns the first reason to refuse one of a bundle's entries, if there is one. Whatever the owner
 // offers now doesn't count.
 fn Registry.refusal(self, owner: Owner, bundle: [Entry<K, Value>]) -> Refusal<Owner, K>? {
-  claim (result is none) == @accepts(owner, bundle)
-  claim if result is some(reason) { @is_first_reason(reason, owner, bundle) }
+  claim (result is none) == @fits(owner, bundle)
+  claim if result is some(reason) { @is_first_fault(reason, owner, bundle) }
   claim if result is some(reason) { @blames_fairly(reason, bundle) }
+  claim if result is some(reason) { not blames(reason, owner) }
 
   var seen = Set<K>()
   for at, entry in bundle {
     invariant every key: K { seen.has(key) == bundle[..at].any(done => done.key == key) }
-    invariant @accepts(owner, bundle[..at])
+    invariant @fits(owner, bundle[..at])
 
     // Both entries would be equally recent, so a tie between them would have no winner.
     if not seen.add(entry.key) { return :repeated_key(entry.key) }
@@ -433,9 +502,10 @@ fn Registry.refusal(self, owner: Owner, bundle: [Entry<K, Value>]) -> Refusal<Ow
 
 // Suspended contenders count here, so that resuming an owner can never cause a clash.
 fn Registry.clash(self, owner: Owner, entry: Entry<K, Value>) -> Refusal<Owner, K>? {
-  claim (result is none) == has_room_for(@ranking(entry.key), entry)
-  claim result == clash_in(@ranking(entry.key), entry)
+  claim (result is none) == has_room_for(@rivals(owner, entry.key), entry)
+  claim result == clash_in(@rivals(owner, entry.key), entry)
   claim if result is some(reason) { @blames_fairly(reason, [entry]) }
+  claim if result is some(reason) { not blames(reason, owner) }
 
   // An exclusive contender is alone in its stack, so only the first rival needs looking at.
   rival = try (try @stacks.get(entry.key)).contenders.first_where(other => other.owner != owner)
@@ -453,12 +523,34 @@ fn put_entries<Owner: Key + Copy + Owned, K: Key + Copy + Owned, Value: Equal + 
   status: Status,
   take bundle: List<Entry<K, Value>>,
 ) -> List<K> {
+  proved require has_distinct_keys(bundle) and has_no_empty_stack(stacks)
+  proved require every key: K { can_place(roster.order(), ranking_in(stacks, key), owner) }
+
+  spec keys = keys_in(old bundle)
+
+  claim never panics
+  claim lists_replacements_in(result, owner, keys, old stacks, stacks)
+  claim has_no_empty_stack(stacks)
+  claim has_no_repeats(result) and keeps_order(result, keys)
+  claim has_put(old stacks, stacks, roster.order(), owner, status, old bundle, keys)
+
   var changed = List<K>()
-  for entry in take bundle {
+  for at, entry in take bundle {
+    invariant lists_replacements_in(changed, owner, keys[..at], old stacks, stacks)
+    invariant has_no_empty_stack(stacks)
+    invariant has_no_repeats(changed) and keeps_order(changed, keys[..at])
+    invariant has_put(old stacks, stacks, roster.order(), owner, status, old bundle, keys[..at])
+
     Entry { key, value, priority, is_exclusive } = take entry
+    prove not keys[..at].has(key) and identical(keys[..at + 1], keys[..at] + [key])
+    proof order_extends(changed, keys[..at], key)
+    prove identical(ranking_in(stacks, key), ranking_in(old stacks, key))
     is_suspended = status == :suspended
     contender = Contender { owner, value, priority, is_exclusive, is_suspended }
+    prove identical(offer_in(old bundle, key, owner, status), some(contender))
+    spec before = stacks
     if stacks.get_or_insert(key, Stack()).put(contender, roster) { changed.push(key) }
+    prove differ_only_at(before, stacks, keys[at])
   }
 
   changed

@@ -9,6 +9,27 @@ pub spec fn is_ranked<Owner, Value>(ranking: [Contender<Owner, Value>]) -> Bool 
   }
 }
 
+// The higher priority wins, and the owner that comes later in the order breaks a tie.
+pub spec fn outranks<Owner: Equal, Value>(
+  order: [Owner],
+  a: Contender<Owner, Value>,
+  b: Contender<Owner, Value>,
+) -> Bool {
+  if a.priority != b.priority { return a.priority > b.priority }
+  comes_after(order, a.owner, b.owner)
+}
+
+// Whether each contender's owner is in the order, and it outranks all of those that follow it.
+pub spec fn is_in_order<Owner: Equal, Value>(
+  order: [Owner],
+  ranking: [Contender<Owner, Value>],
+) -> Bool {
+  opaque
+  every i, lower in ranking {
+    order.has(lower.owner) and every j in 0..i { outranks(order, ranking[j], lower) }
+  }
+}
+
 // The value of the first contender that isn't suspended.
 pub spec fn shown<Owner, Value>(ranking: [Contender<Owner, Value>]) -> Value? {
   at = try ranking.find_where(contender => not contender.is_suspended)
@@ -29,6 +50,48 @@ pub spec fn shows_change<Owner: Equal, Value: Equal>(
 ) -> Bool {
   spec was = shown(before)
   shown(after) != was and (was == was or shown_by(after) != shown_by(before))
+}
+
+// The same, when an owner's entry is replaced. If that owner was winning, `==` alone decides.
+pub spec fn shows_replacement<Owner: Equal, Value: Equal>(
+  before: [Contender<Owner, Value>],
+  after: [Contender<Owner, Value>],
+  owner: Owner,
+) -> Bool {
+  if shown_by(before) == some(owner) { return shown(after) != shown(before) }
+  shows_change(before, after)
+}
+
+// A contender goes below those that outrank it, and above all the others.
+pub spec fn with_placed<Owner: Equal, Value>(
+  ranking: [Contender<Owner, Value>],
+  placed: Contender<Owner, Value>,
+  order: [Owner],
+) -> [Contender<Owner, Value>] {
+  opaque
+  above = ranking.filter(other => outranks(order, other, placed))
+  below = ranking.filter(other => not outranks(order, other, placed))
+  above + [placed] + below
+}
+
+// Whether the order settles where an owner's contender goes.
+pub spec fn can_place<Owner: Equal, Value>(
+  order: [Owner],
+  ranking: [Contender<Owner, Value>],
+  owner: Owner,
+) -> Bool {
+  order.has(owner) and is_in_order(order, ranking) and places_held(ranking, owner) <= 1
+}
+
+// Whether just those above a position outrank a contender.
+spec fn is_place_for<Owner: Equal, Value>(
+  ranking: [Contender<Owner, Value>],
+  placed: Contender<Owner, Value>,
+  order: [Owner],
+  at: Int,
+) -> Bool {
+  0 <= at <= ranking.size
+    and every i, other in ranking { outranks(order, other, placed) == (i < at) }
 }
 
 // The latest contender ranks below those with a higher priority, and above all the others.

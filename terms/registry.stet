@@ -43,6 +43,67 @@ spec fn lists_changes_in<Owner: Key + Owned, K: Key, Value: Equal + Owned>(
   }
 }
 
+// Whether a list has exactly the keys whose visible value a replacement changed, each once. Those
+// in the new bundle come first, in its order, and then the dropped ones, in the old bundle's.
+pub spec fn lists_replacements<Owner: Key + Copy + Owned, K: Key + Copy + Owned, Value: Equal + Owned>(
+  changed: [K],
+  owner: Owner,
+  before: Registry<Owner, K, Value>,
+  after: Registry<Owner, K, Value>,
+) -> Bool {
+  keys = after.keys_of(owner)
+  (every key: K {
+    changed.has(key) == shows_replacement(before.ranking(key), after.ranking(key), owner)
+  })
+    and has_no_repeats(changed)
+    and keeps_order(changed, keys + missing_from(keys, before.keys_of(owner)))
+}
+
+// The old keys that aren't among the new ones.
+spec fn missing_from<K: Equal>(keys: [K], old_keys: [K]) -> [K] {
+  claim every key: K { result.has(key) == (old_keys.has(key) and not keys.has(key)) }
+  claim if has_no_repeats(old_keys) { has_no_repeats(result) }
+
+  old_keys.filter(key => not keys.has(key))
+}
+
+// Whether a list has exactly the keys that have changed among those replaced so far.
+spec fn lists_replacements_in<Owner: Key + Owned, K: Key, Value: Equal + Owned>(
+  changed: [K],
+  owner: Owner,
+  done: [K],
+  before: Map<K, Stack<Owner, Value>>,
+  after: Map<K, Stack<Owner, Value>>,
+) -> Bool {
+  every key: K {
+    changed.has(key)
+      == (done.has(key)
+        and shows_replacement(ranking_in(before, key), ranking_in(after, key), owner))
+  }
+}
+
+// Whether the stacks of these keys have a bundle's entries, and the others are as they were.
+spec fn has_put<Owner: Key + Owned, K: Key, Value: Equal + Owned>(
+  before: Map<K, Stack<Owner, Value>>,
+  after: Map<K, Stack<Owner, Value>>,
+  order: [Owner],
+  owner: Owner,
+  status: Status,
+  bundle: [Entry<K, Value>],
+  keys: [K],
+) -> Bool {
+  every key: K {
+    identical(
+      ranking_in(after, key),
+      if keys.has(key) {
+        with_offer(ranking_in(before, key), owner, offer_in(bundle, key, owner, status), order)
+      } else {
+        ranking_in(before, key)
+      },
+    )
+  }
+}
+
 // Whether an owner has left the stacks of these keys, and the others are as they were.
 spec fn has_left<Owner: Key + Owned, K: Key, Value: Equal + Owned>(
   before: Map<K, Stack<Owner, Value>>,
@@ -61,6 +122,16 @@ spec fn has_left<Owner: Key + Owned, K: Key, Value: Equal + Owned>(
 // The keys of an owner's bundle, in the bundle's order.
 pub spec fn Registry.keys_of(self, owner: Owner) -> [K] {
   if @registrations.get(owner) is some(registration) { registration.keys } else { [] }
+}
+
+// Whether an owner contends for an entry's key with that very value, priority and claim.
+pub spec fn Registry.has_entry(self, owner: Owner, entry: Entry<K, Value>) -> Bool {
+  any contender in @ranking(entry.key) {
+    contender.owner == owner
+      and identical(contender.value, entry.value)
+      and contender.priority == entry.priority
+      and contender.is_exclusive == entry.is_exclusive
+  }
 }
 
 // Whether one owner's bundle now has these keys, and all the others have the ones they had before.
@@ -135,16 +206,24 @@ pub spec fn Registry.differs_only_in_status(
   }
 }
 
-// A bundle is accepted if its owner is new, it names no key twice, and none of its entries would
-// share a key with an exclusive claim, whether that is its own or another's.
+// A registration is accepted if its owner is new and its bundle fits.
 pub spec fn Registry.accepts(self, owner: Owner, bundle: [Entry<K, Value>]) -> Bool {
-  @status(owner) is none
-    and has_distinct_keys(bundle)
-    and every entry in bundle { has_room_for(@ranking(entry.key), entry) }
+  @status(owner) is none and @fits(owner, bundle)
 }
 
-// Whether this is the first reason to refuse a bundle. The owner comes first, and then the earliest
-// entry that keeps the bundle from being accepted.
+// A bundle fits if it names no key twice, and none of its entries would share a key with another
+// owner's where either of the two is exclusive.
+pub spec fn Registry.fits(self, owner: Owner, bundle: [Entry<K, Value>]) -> Bool {
+  has_distinct_keys(bundle)
+    and every entry in bundle { has_room_for(@rivals(owner, entry.key), entry) }
+}
+
+// The other owners' contenders for a key, strongest first.
+pub spec fn Registry.rivals(self, owner: Owner, key: K) -> [Contender<Owner, Value>] {
+  without(@ranking(key), owner)
+}
+
+// Whether this is the first reason to refuse a registration. The owner comes before the entries.
 pub spec fn Registry.is_first_reason(
   self,
   reason: Refusal<Owner, K>,
@@ -152,13 +231,22 @@ pub spec fn Registry.is_first_reason(
   bundle: [Entry<K, Value>],
 ) -> Bool {
   if @status(owner) is not none { return reason is :already_registered }
+  @is_first_fault(reason, owner, bundle)
+}
 
+// Whether this is what's wrong with the earliest entry that keeps a bundle from fitting.
+pub spec fn Registry.is_first_fault(
+  self,
+  reason: Refusal<Owner, K>,
+  owner: Owner,
+  bundle: [Entry<K, Value>],
+) -> Bool {
   any at, entry in bundle {
-    @accepts(owner, bundle[..at])
+    @fits(owner, bundle[..at])
       and if bundle[..at].any(earlier => earlier.key == entry.key) {
         reason == :repeated_key(entry.key)
       } else {
-        clash_in(@ranking(entry.key), entry) == reason
+        clash_in(@rivals(owner, entry.key), entry) == reason
       }
   }
 }
@@ -188,6 +276,15 @@ pub spec fn Registry.blames_fairly(
     :claimed(key, rival) | :in_use(key, rival) =>
       @keys_of(rival).has(key) and keys_in(bundle).has(key)
     :already_registered | :repeated_key(_) => true
+  }
+}
+
+// Whether a reason says that an owner stands in its own way.
+spec fn blames<Owner: Equal, K>(reason: Refusal<Owner, K>, owner: Owner) -> Bool {
+  match reason {
+    :claimed(_, rival) | :in_use(_, rival) => rival == owner
+    :already_registered => true
+    :repeated_key(_) => false
   }
 }
 
@@ -239,6 +336,40 @@ pub spec fn with_bundle<Owner: Equal, K: Equal, Value>(
   at = bundle.find_where(entry => entry.key == key) else return ranking
   Entry { value, priority, is_exclusive, .. } = bundle[at]
   with_latest(ranking, Contender { owner, value, priority, is_exclusive })
+}
+
+// A key's ranking once an owner's bundle has been replaced.
+pub spec fn Registry.ranking_with(
+  self,
+  owner: Owner,
+  bundle: [Entry<K, Value>],
+  key: K,
+) -> [Contender<Owner, Value>] {
+  status = @status(owner) else return @ranking(key)
+  with_offer(@ranking(key), owner, offer_in(bundle, key, owner, status), @owner_order())
+}
+
+// What a bundle offers for a key.
+pub spec fn offer_in<Owner, K: Equal, Value>(
+  bundle: [Entry<K, Value>],
+  key: K,
+  owner: Owner,
+  status: Status,
+) -> Contender<Owner, Value>? {
+  at = try bundle.find_where(entry => entry.key == key)
+  Entry { value, priority, is_exclusive, .. } = bundle[at]
+  Contender { owner, value, priority, is_exclusive, is_suspended: status == :suspended }
+}
+
+// An owner's old contender goes, and any new one takes the place that the order gives it.
+pub spec fn with_offer<Owner: Equal, Value>(
+  ranking: [Contender<Owner, Value>],
+  owner: Owner,
+  offer: Contender<Owner, Value>?,
+  order: [Owner],
+) -> [Contender<Owner, Value>] {
+  others = without(ranking, owner)
+  if offer is some(placed) { with_placed(others, placed, order) } else { others }
 }
 
 proof fn occurs_once<K: Equal>(keys: [K], at: Int) {

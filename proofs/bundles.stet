@@ -1,0 +1,206 @@
+// The lemmas that show a registry's claims still hold once it has taken in a bundle.
+part of withdrawable
+
+proof fn registering_keeps_order<Owner: Equal, K: Equal, Value>(
+  order: [Owner],
+  ranking: [Contender<Owner, Value>],
+  key: K,
+  owner: Owner,
+  bundle: [Entry<K, Value>],
+) {
+  require is_in_order(order, ranking) and not order.has(owner) and places_held(ranking, owner) == 0
+
+  claim is_in_order(order + [owner], with_bundle(ranking, key, owner, bundle))
+
+  arriving_keeps_order(order, ranking, owner)
+  if offer_in(bundle, key, owner, :active) is some(latest) {
+    latest_is_placed(order, ranking, latest)
+    placing_adds(ranking, latest, order + [owner])
+  }
+}
+
+proof fn registering_keeps_marks<Owner: Key + Copy + Owned, K: Key + Copy + Owned, Value: Equal + Owned>(
+  before: Registry<Owner, K, Value>,
+  after: Map<K, Stack<Owner, Value>>,
+  owner: Owner,
+  bundle: [Entry<K, Value>],
+) {
+  require before.status(owner) is none
+  require every key: K {
+    identical(ranking_in(after, key), with_bundle(before.ranking(key), key, owner, bundle))
+  }
+
+  claim every other: Owner {
+    every key: K {
+      is_marked(ranking_in(after, key), other, before.status(other) == :suspended)
+    }
+  }
+}
+
+proof fn distinct_keys_occur_once<K: Equal, Value>(bundle: [Entry<K, Value>]) {
+  require has_distinct_keys(bundle)
+
+  claim has_no_repeats(keys_in(bundle))
+}
+
+proof fn dropped_are_still_held<Owner: Key + Copy + Owned, K: Key + Copy + Owned, Value: Equal + Owned>(
+  before: Registry<Owner, K, Value>,
+  halfway: Map<K, Stack<Owner, Value>>,
+  owner: Owner,
+  status: Status,
+  bundle: [Entry<K, Value>],
+) {
+  spec keys = keys_in(bundle)
+
+  require has_put(before.stacks, halfway, before.owner_order(), owner, status, bundle, keys)
+
+  claim every key in missing_from(keys, before.keys_of(owner)) {
+    places_held(ranking_in(halfway, key), owner) == 1
+  } by {
+    prove missing_from(keys, before.keys_of(owner)).has(key)
+    prove before.keys_of(owner).count_of(key) == 1
+    prove identical(ranking_in(halfway, key), before.ranking(key))
+  }
+}
+
+// Putting in the new entries and then removing the dropped ones makes a whole replacement.
+proof fn halves_replace<Owner: Key + Copy + Owned, K: Key + Copy + Owned, Value: Equal + Owned>(
+  before: Registry<Owner, K, Value>,
+  halfway: Map<K, Stack<Owner, Value>>,
+  after: Map<K, Stack<Owner, Value>>,
+  owner: Owner,
+  status: Status,
+  bundle: [Entry<K, Value>],
+) {
+  spec keys = keys_in(bundle)
+
+  require before.status(owner) == status
+  require has_put(before.stacks, halfway, before.owner_order(), owner, status, bundle, keys)
+  require has_left(halfway, after, owner, missing_from(keys, before.keys_of(owner)))
+
+  claim every key: K {
+    identical(ranking_in(after, key), before.ranking_with(owner, bundle, key))
+  }
+
+  claim every key: K {
+    shows_replacement(before.ranking(key), ranking_in(after, key), owner)
+      == ((keys.has(key)
+          and shows_replacement(before.ranking(key), ranking_in(halfway, key), owner))
+        or shows_change(ranking_in(halfway, key), ranking_in(after, key)))
+  } by {
+    dropping_shows_change(before.ranking(key), owner)
+    cases keys.has(key)
+  }
+
+  prove every key: K {
+    if not keys.has(key) {
+      offer_in(bundle, key, owner, status) is none
+        and identical(ranking_in(after, key), without(before.ranking(key), owner))
+    }
+  }
+}
+
+proof fn dropping_shows_change<Owner: Equal, Value: Equal>(
+  ranking: [Contender<Owner, Value>],
+  owner: Owner,
+) {
+  spec others = without(ranking, owner)
+
+  claim shows_replacement(ranking, others, owner) == shows_change(ranking, others)
+}
+
+proof fn reports_join<K: Equal>(first: [K], keys: [K], second: [K], more_keys: [K]) {
+  require has_no_repeats(first) and keeps_order(first, keys)
+  require has_no_repeats(second) and keeps_order(second, more_keys)
+  require every key: K { not (keys.has(key) and more_keys.has(key)) }
+
+  spec both = first + second
+
+  claim has_no_repeats(both) and keeps_order(both, keys + more_keys)
+  claim every key: K { both.has(key) == (first.has(key) or second.has(key)) }
+
+  prove every key: K {
+    if first.has(key) { keys.has(key) }
+  }
+
+  prove every key: K {
+    if second.has(key) { more_keys.has(key) }
+  }
+
+  filter_same(keys, key => first.has(key), key => both.has(key))
+  filter_same(more_keys, key => second.has(key), key => both.has(key))
+  filter_join(keys, more_keys, key => both.has(key))
+}
+
+proof fn replacing_keeps_claims<Owner: Key + Copy + Owned, K: Key + Copy + Owned, Value: Equal + Owned>(
+  before: Registry<Owner, K, Value>,
+  after: Map<K, Stack<Owner, Value>>,
+  owner: Owner,
+  status: Status,
+  bundle: [Entry<K, Value>],
+) {
+  require before.status(owner) == status and before.fits(owner, bundle)
+  require every key: K {
+    identical(ranking_in(after, key), before.ranking_with(owner, bundle, key))
+  }
+
+  claim every key: K {
+    is_in_order(before.owner_order(), ranking_in(after, key))
+      and respects_claims(ranking_in(after, key))
+  } by {
+    replacing_one_key(before, owner, status, bundle, key, owner)
+  }
+
+  claim every other: Owner {
+    every key: K {
+      places_held(ranking_in(after, key), other)
+        == if other == owner {
+          keys_in(bundle).count_of(key)
+        } else {
+          before.keys_of(other).count_of(key)
+        }
+    }
+  } by {
+    replacing_one_key(before, owner, status, bundle, key, other)
+  }
+
+  claim every other: Owner {
+    every key: K {
+      is_marked(ranking_in(after, key), other, before.status(other) == :suspended)
+    }
+  } by {
+    replacing_one_key(before, owner, status, bundle, key, other)
+  }
+}
+
+proof fn replacing_one_key<Owner: Key + Copy + Owned, K: Key + Copy + Owned, Value: Equal + Owned>(
+  before: Registry<Owner, K, Value>,
+  owner: Owner,
+  status: Status,
+  bundle: [Entry<K, Value>],
+  key: K,
+  other: Owner,
+) {
+  require before.status(owner) == status and before.fits(owner, bundle)
+
+  spec ranking = before.ranking_with(owner, bundle, key)
+
+  claim is_in_order(before.owner_order(), ranking) and respects_claims(ranking)
+  claim is_marked(ranking, other, before.status(other) == :suspended)
+  claim places_held(ranking, other)
+    == if other == owner {
+      keys_in(bundle).count_of(key)
+    } else {
+      before.keys_of(other).count_of(key)
+    }
+
+  distinct_keys_occur_once(bundle)
+  leaving_keeps_order(before.owner_order(), before.ranking(key), owner)
+  prove is_marked(before.rivals(owner, key), other, before.status(other) == :suspended)
+  if offer_in(bundle, key, owner, status) is some(placed) {
+    prove keys_in(bundle).count_of(key) == 1
+    placing_adds(before.rivals(owner, key), placed, before.owner_order())
+  } else {
+    prove keys_in(bundle).count_of(key) == 0
+  }
+}

@@ -2,13 +2,19 @@
 // users can't import it.
 part terms/history, proofs/precedence, proofs/withdrawal, proofs/suspension, proofs/listing
 
+import ./roster { comes_after }
 import ./stack {
-  Contender, is_marked, is_ranked, places_held, shown, with_latest, with_suspended, without,
+  Contender, arriving_moves_nobody, is_in_order, is_marked, is_ranked, leaving_keeps_order,
+  others_keep_order, outranks, places_held, placing_adds, shown, sides_meet_at, with_latest,
+  with_placed, with_suspended, without,
 }
-import ./withdrawable { Entry, Registry, Status, keys_in, with_bundle, without_repeats }
+import ./withdrawable {
+  Entry, Registry, Status, keys_in, offer_in, with_bundle, with_offer, without_repeats,
+}
 
 pub type Plugins = Registry<Text, Text, Text>
-pub type Action = register(List<Entry<Text, Text>>) | withdraw | suspend | resume
+pub type Bundle = List<Entry<Text, Text>>
+pub type Action = register(Bundle) | replace(Bundle) | withdraw | suspend | resume
 pub data Change { owner: Text, action: Action }
 
 // Returns a registry that has been through a history, and the changes that it accepted.
@@ -76,6 +82,7 @@ fn replay(history: [Change]) -> (Plugins, List<Change>) {
 
     // The owners are in the order of their latest registrations.
     invariant identical(registry.owner_order(), standing_owners(accepted))
+    invariant follows_registrations(registry.owner_order(), accepted)
 
     apply_and_record(edit registry, edit accepted, change)
   }
@@ -86,20 +93,23 @@ fn replay(history: [Change]) -> (Plugins, List<Change>) {
 fn apply_and_record(edit registry: Plugins, edit accepted: List<Change>, change: Change) {
   proved require reflects(registry, accepted)
   proved require identical(registry.owner_order(), standing_owners(accepted))
+  proved require follows_registrations(registry.owner_order(), accepted)
 
   claim reflects(registry, accepted)
   claim identical(registry.owner_order(), standing_owners(accepted))
+  claim follows_registrations(registry.owner_order(), accepted)
   claim accepted
     == if is_allowed(old registry, change) { old accepted + [change] } else { old accepted }
 
   prove every key: Text {
     if is_allowed(registry, change) {
-      ranks_offers(accepted + [change], key, after(registry.ranking(key), key, change))
+      ranks_offers(accepted + [change], key, ranking_after(registry, key, change))
     }
   } by {
-    ranking_follows(accepted, change, key, registry.ranking(key))
+    ranking_follows(accepted, change, key, registry.ranking(key), setting_of(registry, change))
   }
 
+  proof order_follows(registry, accepted, change)
   if apply(edit registry, change) { accepted.push(change) }
 }
 
@@ -131,27 +141,14 @@ fn apply_unless_by(edit actual: Plugins, edit smaller: Plugins, change: Change, 
   claim lacks_only(smaller, actual, leaver)
   claim places_all_but(smaller, actual, leaver)
 
-  spec before = actual
-  prove every key: Text {
-    identical(
-      without(after(before.ranking(key), key, change), leaver),
-      if change.owner == leaver {
-        without(before.ranking(key), leaver)
-      } else {
-        after(without(before.ranking(key), leaver), key, change)
-      },
-    )
-  } by {
-    leaving_commutes(before.ranking(key), key, change, leaver)
-  }
-
+  proof leaving_commutes_for_keys(smaller, actual, change, leaver)
   proof leaving_commutes_for_owners(actual.owner_order(), change, leaver)
   proof leaving_makes_room(smaller, actual, change, leaver)
   if apply(edit actual, change) and change.owner != leaver { _ = apply(edit smaller, change) }
 }
 
-// Returns two registries that began alike, and have been through the same changes by other owners.
-// In one of them, an owner was suspended before those changes and resumed after them.
+// Returns two registries that began alike, and have been through the same changes. In one of them,
+// an owner was suspended before those and resumed after them. Its own changes are replacements.
 pub fn resuming_restores_precedence(
   start: Plugins,
   sleeper: Text,
@@ -172,7 +169,7 @@ pub fn resuming_restores_precedence(
     invariant never_suspended.status(sleeper) == :active
     invariant place_keys_alike(actual, never_suspended)
 
-    if change.owner != sleeper {
+    if change.owner != sleeper or change.action is :replace(_) {
       apply_to_both(edit actual, edit never_suspended, change, sleeper)
     }
   }
@@ -189,7 +186,7 @@ pub fn resuming_restores_precedence(
 }
 
 fn apply_to_both(edit paused: Plugins, edit running: Plugins, change: Change, sleeper: Text) {
-  proved require change.owner != sleeper
+  proved require change.owner != sleeper or change.action is :replace(_)
   proved require paused.differs_only_in_status(running, sleeper, :suspended)
   proved require running.status(sleeper) == :active
   proved require place_keys_alike(paused, running)
@@ -199,15 +196,7 @@ fn apply_to_both(edit paused: Plugins, edit running: Plugins, change: Change, sl
   claim place_keys_alike(paused, running)
 
   proof suspending_makes_no_room(paused, running, change, sleeper)
-  prove every key: Text {
-    identical(
-      with_suspended(after(running.ranking(key), key, change), sleeper, true),
-      after(paused.ranking(key), key, change),
-    )
-  } by {
-    suspending_commutes(running.ranking(key), key, change, sleeper)
-  }
-
+  proof suspending_commutes_for_keys(paused, running, change, sleeper)
   _ = apply(edit paused, change)
   _ = apply(edit running, change)
 }
@@ -230,14 +219,14 @@ fn apply(edit registry: Plugins, change: Change) -> Bool {
   claim result == is_allowed(old registry, change)
   claim if result {
     every key: Text {
-      identical(registry.ranking(key), after((old registry).ranking(key), key, change))
+      identical(registry.ranking(key), ranking_after(old registry, key, change))
     }
   } else {
     identical(registry, old registry)
   }
 
   claim if result {
-    registry.has_new_status(old registry, change.owner, status_after(change.action))
+    registry.has_new_status(old registry, change.owner, status_after(old registry, change))
       and registry.has_new_keys(old registry, change.owner, keys_after(old registry, change))
   }
 
@@ -247,6 +236,7 @@ fn apply(edit registry: Plugins, change: Change) -> Bool {
 
   match change.action {
     :register(bundle) => _ = registry.register(change.owner, bundle) catch _ { return false }
+    :replace(bundle) => _ = registry.replace(change.owner, bundle) catch _ { return false }
     :withdraw => _ = registry.withdraw(change.owner) catch _ { return false }
     :suspend => _ = registry.suspend(change.owner) catch _ { return false }
     :resume => _ = registry.resume(change.owner) catch _ { return false }
@@ -308,16 +298,18 @@ spec fn places_all_but(smaller: Plugins, larger: Plugins, owner: Text) -> Bool {
 }
 
 spec fn is_allowed(registry: Plugins, change: Change) -> Bool {
-  if change.action is :register(bundle) {
-    registry.accepts(change.owner, bundle)
-  } else {
-    registry.status(change.owner) is not none
+  is_registered = registry.status(change.owner) is not none
+  match change.action {
+    :register(bundle) => registry.accepts(change.owner, bundle)
+    :replace(bundle) => is_registered and registry.fits(change.owner, bundle)
+    :withdraw | :suspend | :resume => is_registered
   }
 }
 
-spec fn status_after(action: Action) -> Status? {
-  match action {
+spec fn status_after(registry: Plugins, change: Change) -> Status? {
+  match change.action {
     :register(_) | :resume => :active
+    :replace(_) => registry.status(change.owner)
     :suspend => :suspended
     :withdraw => none
   }
@@ -325,7 +317,7 @@ spec fn status_after(action: Action) -> Status? {
 
 spec fn keys_after(registry: Plugins, change: Change) -> [Text] {
   match change.action {
-    :register(bundle) => keys_in(bundle)
+    :register(bundle) | :replace(bundle) => keys_in(bundle)
     :suspend | :resume => registry.keys_of(change.owner)
     :withdraw => []
   }
@@ -335,15 +327,32 @@ spec fn owners_after(owners: [Text], change: Change) -> [Text] {
   match change.action {
     :register(_) => owners + [change.owner]
     :withdraw => owners.filter(other => other != change.owner)
-    :suspend | :resume => owners
+    :replace(_) | :suspend | :resume => owners
   }
 }
 
 type Ranking = [Contender<Text, Text>]
 
-spec fn after(ranking: Ranking, key: Text, change: Change) -> Ranking {
+// What else a replacement depends on: the order of the owners, and its own owner's status.
+data Setting { order: List<Text>, status: Status }
+
+spec fn setting_of(registry: Plugins, change: Change) -> Setting {
+  Setting { order: registry.owner_order(), status: registry.status(change.owner) else :active }
+}
+
+spec fn ranking_after(registry: Plugins, key: Text, change: Change) -> Ranking {
+  after(registry.ranking(key), key, change, setting_of(registry, change))
+}
+
+spec fn after(ranking: Ranking, key: Text, change: Change, setting: Setting) -> Ranking {
   match change.action {
     :register(bundle) => with_bundle(ranking, key, change.owner, bundle)
+    :replace(bundle) => with_offer(
+      ranking,
+      change.owner,
+      offer_in(bundle, key, change.owner, setting.status),
+      setting.order,
+    )
     :withdraw => without(ranking, change.owner)
     :suspend => with_suspended(ranking, change.owner, true)
     :resume => with_suspended(ranking, change.owner, false)

@@ -4,6 +4,10 @@ fn joins(owner: Str, value: Str) -> Change {
   Change { owner, action: :register([Entry { key: "save", value }]) }
 }
 
+fn upgrades(owner: Str, value: Str) -> Change {
+  Change { owner, action: :replace([Entry { key: "save", value }]) }
+}
+
 test "a replayed history keeps every change that was accepted, and no other" {
   history: List<Change> = [
     joins("core", "disk"),
@@ -57,4 +61,21 @@ test "the laws about the order of keys go through their changes" {
   expect accepted == history
   (before, after) = suspending_never_reorders(icons, Change { owner: "core", action: :suspend })
   expect before == ["open", "save"] and after == ["save"]
+}
+
+test "the laws go through replacements, even those of an owner that is suspended" {
+  history: List<Change> = [
+    joins("core", "disk"),
+    joins("theme", "cloud"),
+    upgrades("core", "tape"),
+    upgrades("ghost", "refused"),
+  ]
+
+  (icons, accepted) = the_strongest_offer_wins(history)
+  expect accepted == history[..3] and icons.get("save") == "cloud"
+  (withdrawn, never_joined) = withdrawal_leaves_no_trace(history, "theme")
+  expect withdrawn.get("save") == "tape" and never_joined.get("save") == "tape"
+  (resumed, never_suspended) =
+    resuming_restores_precedence(icons, "theme", [upgrades("theme", "star")])
+  expect resumed.get("save") == "star" and never_suspended.get("save") == "star"
 }

@@ -35,7 +35,7 @@ proof fn leaving_commutes_for_owners(owners: [Text], change: Change, leaver: Tex
   filters_commute(owners, other => other != change.owner, other => other != leaver)
 }
 
-proof fn filters_commute(items: [Text], f: fn(Text) -> Bool, g: fn(Text) -> Bool) {
+proof fn filters_commute<T: Exact>(items: [T], f: fn(T) -> Bool, g: fn(T) -> Bool) {
   claim identical(items.filter(f).filter(g), items.filter(g).filter(f))
 }
 

@@ -13,37 +13,54 @@ proof fn history_extends(accepted: [Change], change: Change) {
 
   claim identical(standing(longer, change.owner), match change.action {
     :register(bundle) => Standing { bundle, registered_at: accepted.size, status: :active }
+    :replace(bundle) => standing(accepted, change.owner).map(it => Standing { ..it, bundle })
     :withdraw => none
     :suspend => standing(accepted, change.owner).map(it => Standing { ..it, status: :suspended })
     :resume => standing(accepted, change.owner).map(it => Standing { ..it, status: :active })
   })
 }
 
-proof fn ranking_follows(accepted: [Change], change: Change, key: Text, ranking: Ranking) {
+proof fn ranking_follows(
+  accepted: [Change],
+  change: Change,
+  key: Text,
+  ranking: Ranking,
+  setting: Setting,
+) {
   require ranks_offers(accepted, key, ranking)
   require (change.action is :register(_)) == (standing(accepted, change.owner) is none)
+  require if change.action is :replace(_) {
+    is_setting_for(accepted, change.owner, ranking, setting)
+  }
 
-  claim ranks_offers(accepted + [change], key, after(ranking, key, change))
+  claim ranks_offers(accepted + [change], key, after(ranking, key, change, setting))
 
   match change.action {
-    :register(_) => joining_follows(accepted, change, key, ranking)
-    :withdraw => leaving_follows(accepted, change, key, ranking)
-    :suspend | :resume => suspending_follows(accepted, change, key, ranking)
+    :register(_) => joining_follows(accepted, change, key, ranking, setting)
+    :replace(_) => replacing_follows(accepted, change, key, ranking, setting)
+    :withdraw => leaving_follows(accepted, change, key, ranking, setting)
+    :suspend | :resume => suspending_follows(accepted, change, key, ranking, setting)
   }
 }
 
-proof fn joining_follows(accepted: [Change], change: Change, key: Text, ranking: Ranking) {
+proof fn joining_follows(
+  accepted: [Change],
+  change: Change,
+  key: Text,
+  ranking: Ranking,
+  setting: Setting,
+) {
   require ranks_offers(accepted, key, ranking)
   require change.action is :register(_) and standing(accepted, change.owner) is none
 
-  claim are_offered(accepted + [change], key, after(ranking, key, change))
-  claim are_in_order(accepted + [change], after(ranking, key, change))
-  claim has_every_offer(accepted + [change], key, after(ranking, key, change))
+  claim are_offered(accepted + [change], key, after(ranking, key, change, setting))
+  claim are_in_order(accepted + [change], after(ranking, key, change, setting))
+  claim has_every_offer(accepted + [change], key, after(ranking, key, change, setting))
 
   history_extends(accepted, change)
   longer = accepted + [change]
   if offer(longer, change.owner, key) is some(latest) {
-    prove identical(after(ranking, key, change), with_latest(ranking, latest))
+    prove identical(after(ranking, key, change, setting), with_latest(ranking, latest))
     prove every other in ranking { other.owner != change.owner }
     prove are_in_order(longer, ranking)
     latest_takes_its_place(longer, ranking, latest)
@@ -65,22 +82,139 @@ proof fn latest_takes_its_place(
   halves_rejoin(ranking, latest.priority)
 }
 
-proof fn leaving_follows(accepted: [Change], change: Change, key: Text, ranking: Ranking) {
+proof fn leaving_follows(
+  accepted: [Change],
+  change: Change,
+  key: Text,
+  ranking: Ranking,
+  setting: Setting,
+) {
   require ranks_offers(accepted, key, ranking) and change.action is :withdraw
 
-  claim are_offered(accepted + [change], key, after(ranking, key, change))
-  claim are_in_order(accepted + [change], after(ranking, key, change))
-  claim has_every_offer(accepted + [change], key, after(ranking, key, change))
+  claim are_offered(accepted + [change], key, after(ranking, key, change, setting))
+  claim are_in_order(accepted + [change], after(ranking, key, change, setting))
+  claim has_every_offer(accepted + [change], key, after(ranking, key, change, setting))
 
   history_extends(accepted, change)
 }
 
-proof fn suspending_follows(accepted: [Change], change: Change, key: Text, ranking: Ranking) {
+proof fn suspending_follows(
+  accepted: [Change],
+  change: Change,
+  key: Text,
+  ranking: Ranking,
+  setting: Setting,
+) {
   require ranks_offers(accepted, key, ranking) and change.action is :suspend | :resume
 
-  claim are_offered(accepted + [change], key, after(ranking, key, change))
-  claim are_in_order(accepted + [change], after(ranking, key, change))
-  claim has_every_offer(accepted + [change], key, after(ranking, key, change))
+  claim are_offered(accepted + [change], key, after(ranking, key, change, setting))
+  claim are_in_order(accepted + [change], after(ranking, key, change, setting))
+  claim has_every_offer(accepted + [change], key, after(ranking, key, change, setting))
 
   history_extends(accepted, change)
+}
+
+spec fn is_setting_for(
+  accepted: [Change],
+  owner: Text,
+  ranking: Ranking,
+  setting: Setting,
+) -> Bool {
+  standing(accepted, owner)?.status == setting.status
+    and setting.order.has(owner)
+    and is_in_order(setting.order, ranking)
+    and follows_registrations(setting.order, accepted)
+}
+
+proof fn replacing_follows(
+  accepted: [Change],
+  change: Change,
+  key: Text,
+  ranking: Ranking,
+  setting: Setting,
+) {
+  require ranks_offers(accepted, key, ranking) and change.action is :replace(_)
+  require is_setting_for(accepted, change.owner, ranking, setting)
+
+  claim are_offered(accepted + [change], key, after(ranking, key, change, setting))
+  claim are_in_order(accepted + [change], after(ranking, key, change, setting))
+  claim has_every_offer(accepted + [change], key, after(ranking, key, change, setting))
+
+  history_extends(accepted, change)
+  longer = accepted + [change]
+  others = without(ranking, change.owner)
+  replaced = after(ranking, key, change, setting)
+  prove identical(
+    replaced,
+    with_offer(ranking, change.owner, offer(longer, change.owner, key), setting.order),
+  )
+  prove are_offered(longer, key, others)
+  leaving_keeps_order(setting.order, ranking, change.owner)
+  if offer(longer, change.owner, key) is some(placed) {
+    placing_adds(others, placed, setting.order)
+  }
+
+  order_extends(setting.order, accepted, change)
+  orders_agree(setting.order, longer, replaced)
+}
+
+proof fn orders_agree(order: [Text], accepted: [Change], ranking: Ranking) {
+  require follows_registrations(order, accepted) and is_in_order(order, ranking)
+
+  claim are_in_order(accepted, ranking)
+
+  unfold follows_registrations(order, accepted)
+  unfold is_in_order(order, ranking)
+}
+
+proof fn order_follows(registry: Plugins, accepted: [Change], change: Change) {
+  require follows_registrations(registry.owner_order(), accepted)
+
+  claim if is_allowed(registry, change) {
+    follows_registrations(owners_after(registry.owner_order(), change), accepted + [change])
+  } by {
+    order_extends(registry.owner_order(), accepted, change)
+  }
+}
+
+proof fn order_extends(order: [Text], accepted: [Change], change: Change) {
+  require follows_registrations(order, accepted)
+  require if change.action is :register(_) { not order.has(change.owner) }
+
+  claim follows_registrations(owners_after(order, change), accepted + [change])
+
+  prove every a: Text {
+    every b: Text {
+      comes_after(owners_after(order, change), a, b)
+        == (registered_at(accepted + [change], a) > registered_at(accepted + [change], b))
+    }
+  } by {
+    pair_extends(order, accepted, change, a, b)
+  }
+
+  prove every a: Text {
+    owners_after(order, change).has(a) == (standing(accepted + [change], a) is not none)
+  } by {
+    pair_extends(order, accepted, change, a, a)
+  }
+
+  unfold follows_registrations(owners_after(order, change), accepted + [change])
+}
+
+proof fn pair_extends(order: [Text], accepted: [Change], change: Change, a: Text, b: Text) {
+  require follows_registrations(order, accepted)
+  require if change.action is :register(_) { not order.has(change.owner) }
+
+  spec longer = accepted + [change]
+
+  claim owners_after(order, change).has(a) == (standing(longer, a) is not none)
+  claim comes_after(owners_after(order, change), a, b)
+    == (registered_at(longer, a) > registered_at(longer, b))
+
+  unfold follows_registrations(order, accepted)
+  history_extends(accepted, change)
+  prove comes_after(order, a, b) == (registered_at(accepted, a) > registered_at(accepted, b))
+  prove owners_after(order, change).has(b) == (standing(longer, b) is not none)
+  if change.action is :register(_) { arriving_moves_nobody(order, change.owner) }
+  if change.action is :withdraw { others_keep_order(order, change.owner) }
 }

@@ -12,7 +12,22 @@ proof fn placed_at<Owner: Equal, Value>(
   claim identical(with_placed(ranking, placed, order), ranking[..at] + [placed] + ranking[at..])
 
   unfold with_placed(ranking, placed, order)
+  sides_meet_at(ranking, placed, order, at)
+}
+
+pub proof fn sides_meet_at<Owner: Equal, Value>(
+  ranking: [Contender<Owner, Value>],
+  placed: Contender<Owner, Value>,
+  order: [Owner],
+  at: Int,
+) {
+  require is_place_for(ranking, placed, order, at)
+
+  claim identical(ranking.filter(other => outranks(order, other, placed)), ranking[..at])
+  claim identical(ranking.filter(other => not outranks(order, other, placed)), ranking[at..])
+
   prove identical(ranking, ranking[..at] + ranking[at..])
+
   filter_all(ranking[..at], other => outranks(order, other, placed))
   filter_none(ranking[at..], other => outranks(order, other, placed))
   filter_join(ranking[..at], ranking[at..], other => outranks(order, other, placed))

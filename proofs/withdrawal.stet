@@ -8,20 +8,64 @@ proof fn leaving_makes_room(smaller: Plugins, larger: Plugins, change: Change, l
   claim if change.owner != leaver and is_allowed(larger, change) { is_allowed(smaller, change) }
 
   prove every key: Text {
-    every rival in smaller.ranking(key) { larger.ranking(key).has(rival) }
+    every rival in smaller.rivals(change.owner, key) { larger.rivals(change.owner, key).has(rival) }
   }
 }
 
-proof fn leaving_commutes(ranking: Ranking, key: Text, change: Change, leaver: Text) {
-  require is_ranked(ranking)
+proof fn leaving_commutes_for_keys(
+  smaller: Plugins,
+  larger: Plugins,
+  change: Change,
+  leaver: Text,
+) {
+  require lacks_only(smaller, larger, leaver) and places_all_but(smaller, larger, leaver)
+
+  claim every key: Text {
+    identical(
+      without(ranking_after(larger, key, change), leaver),
+      if change.owner == leaver {
+        smaller.ranking(key)
+      } else {
+        ranking_after(smaller, key, change)
+      },
+    )
+  } by {
+    leaving_commutes(
+      larger.ranking(key),
+      key,
+      change,
+      leaver,
+      setting_of(larger, change),
+      setting_of(smaller, change),
+    )
+  }
+}
+
+proof fn leaving_commutes(
+  ranking: Ranking,
+  key: Text,
+  change: Change,
+  leaver: Text,
+  larger: Setting,
+  smaller: Setting,
+) {
+  require is_ranked(ranking) and is_in_order(larger.order, ranking)
+  require identical(smaller.order, larger.order.filter(other => other != leaver))
+  require change.owner == leaver or smaller.status == larger.status
 
   claim if change.owner == leaver {
-    identical(without(after(ranking, key, change), leaver), without(ranking, leaver))
+    identical(without(after(ranking, key, change, larger), leaver), without(ranking, leaver))
   } else {
     identical(
-      without(after(ranking, key, change), leaver),
-      after(without(ranking, leaver), key, change),
+      without(after(ranking, key, change, larger), leaver),
+      after(without(ranking, leaver), key, change, smaller),
     )
+  }
+
+  if change.action is :replace(bundle)
+      and offer_in(bundle, key, change.owner, larger.status) is some(placed) {
+    leaving_keeps_order(larger.order, ranking, change.owner)
+    leaving_and_placing(without(ranking, change.owner), placed, larger.order, leaver)
   }
 
   if change.action is :register(bundle)
@@ -72,6 +116,58 @@ proof fn leaving_and_halving(ranking: Ranking, priority: Int, leaver: Text) {
     without(ranking.filter(other => other.priority <= priority), leaver),
     without(ranking, leaver).filter(other => other.priority <= priority),
   )
+}
+
+proof fn leaving_and_placing(
+  ranking: Ranking,
+  placed: Contender<Text, Text>,
+  order: [Text],
+  leaver: Text,
+) {
+  require is_in_order(order, ranking)
+
+  spec rest = without(ranking, leaver)
+  spec shorter = order.filter(other => other != leaver)
+
+  claim identical(
+    without(with_placed(ranking, placed, order), leaver),
+    if placed.owner == leaver { rest } else { with_placed(rest, placed, shorter) },
+  )
+
+  above = ranking.filter(it => outranks(order, it, placed))
+  below = ranking.filter(it => not outranks(order, it, placed))
+  unfold with_placed(ranking, placed, order)
+  filter_join(above + [placed], below, it => it.owner != leaver)
+  filter_join(above, [placed], it => it.owner != leaver)
+  if placed.owner == leaver {
+    sides_rejoin(ranking, placed, order)
+    filter_join(above, below, it => it.owner != leaver)
+  } else {
+    unfold with_placed(rest, placed, shorter)
+    others_keep_order(order, leaver)
+    filters_commute(ranking, it => outranks(order, it, placed), it => it.owner != leaver)
+    filters_commute(ranking, it => not outranks(order, it, placed), it => it.owner != leaver)
+    filter_same(rest, it => outranks(order, it, placed), it => outranks(shorter, it, placed))
+    filter_same(
+      rest,
+      it => not outranks(order, it, placed),
+      it => not outranks(shorter, it, placed),
+    )
+  }
+}
+
+proof fn sides_rejoin(ranking: Ranking, placed: Contender<Text, Text>, order: [Text]) {
+  require is_in_order(order, ranking)
+
+  claim identical(
+    ranking,
+    ranking.filter(it => outranks(order, it, placed))
+      + ranking.filter(it => not outranks(order, it, placed)),
+  )
+
+  unfold is_in_order(order, ranking)
+  at = ranking.find_where(it => not outranks(order, it, placed)) else ranking.size
+  sides_meet_at(ranking, placed, order, at)
 }
 
 proof fn leaving_and_leaving(ranking: Ranking, owner: Text, leaver: Text) {

@@ -3,7 +3,7 @@
 part of proved
 
 // A bundle that hasn't been withdrawn, and the position in the history of the call that registered
-// it.
+// its owner.
 pub spec data Standing { bundle: List<Entry<Text, Text>>, registered_at: Int, status: Status }
 
 pub spec fn standing(accepted: [Change], owner: Text) -> Standing? {
@@ -15,6 +15,7 @@ pub spec fn standing(accepted: [Change], owner: Text) -> Standing? {
   if last.owner != owner { return before }
   match last.action {
     :register(bundle) => Standing { bundle, registered_at: at, status: :active }
+    :replace(bundle) => Standing { ..(try before), bundle }
     :withdraw => none
     :suspend => Standing { ..(try before), status: :suspended }
     :resume => Standing { ..(try before), status: :active }
@@ -58,7 +59,17 @@ pub spec fn standing_owners(accepted: [Change]) -> [Text] {
   match last.action {
     :register(_) => before + [last.owner]
     :withdraw => before.filter(owner => owner != last.owner)
-    :suspend | :resume => before
+    :replace(_) | :suspend | :resume => before
+  }
+}
+
+// Whether an order has just the registered owners, each after those that registered before it.
+spec fn follows_registrations(order: [Text], accepted: [Change]) -> Bool {
+  opaque
+  every a: Text {
+    order.has(a) == (standing(accepted, a) is not none) and every b: Text {
+      comes_after(order, a, b) == (registered_at(accepted, a) > registered_at(accepted, b))
+    }
   }
 }
 

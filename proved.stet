@@ -1,15 +1,17 @@
 // Laws about whole histories of calls. This file is only here for its proofs, and the package's
 // users can't import it.
 part terms/history, proofs/precedence, proofs/withdrawal, proofs/suspension, proofs/listing
+part proofs/reading
 
-import ./roster { comes_after }
+import ./roster { comes_after, position_in }
 import ./stack {
-  Contender, arriving_moves_nobody, is_in_order, is_marked, is_ranked, leaving_keeps_order,
-  others_keep_order, outranks, places_held, placing_adds, shown, sides_meet_at, with_latest,
-  with_placed, with_suspended, without,
+  Contender, arriving_moves_nobody, is_in_order, is_marked, is_ranked, leaves_from,
+  leaving_keeps_order, others_keep_order, outranks, placed_at, places_held, placing_adds, shown,
+  sides_meet_at, with_latest, with_placed, with_suspended, without,
 }
 import ./withdrawable {
-  Entry, Registry, Status, keys_in, offer_in, with_bundle, with_offer, without_repeats,
+  Entry, Registry, Status, UnknownOwner, keys_in, offer_in, with_bundle, with_offer,
+  without_repeats,
 }
 
 pub type Plugins = Registry<Text, Text, Text>
@@ -68,6 +70,19 @@ pub fn keys_stand_where_first_offered(history: [Change]) -> (Plugins, List<Chang
 
   (registry, accepted) = replay(history)
   proof listing_follows(registry, accepted)
+  (registry, accepted)
+}
+
+// Returns the same two things, for the laws about reading back.
+pub fn bundles_read_back(history: [Change], owner: Text) -> (Plugins, List<Change>) {
+  claim result.0.owners() == standing_owners(result.1)
+  claim result.0.bundle(owner) == standing(result.1, owner)?.bundle
+
+  (registry, accepted) = replay(history)
+  if registry.bundle(owner) is some(read_back) {
+    proof bundle_follows(registry, accepted, owner, read_back)
+  }
+
   (registry, accepted)
 }
 
@@ -212,6 +227,63 @@ pub fn suspending_never_reorders(start: Plugins, change: Change) -> (List<Text>,
   _ = apply(edit registry, change)
   proof common_keys_keep_order(start, registry)
   (start.visible_keys().keys(), registry.visible_keys().keys())
+}
+
+// Returns a registry where an owner's bundle was read, replaced if the upgrade was accepted, and
+// put back.
+pub fn rolling_back_restores(start: Plugins, owner: Text, upgrade: Bundle) -> Plugins {
+  require start.status(owner) is not none
+
+  claim succeeds and are_alike(result, start)
+  claim if succeeds { result.visible_keys().keys() == start.visible_keys().keys() }
+
+  var registry = copy start
+  saved = registry.bundle(owner) else fail UnknownOwner {}
+  _ = registry.replace(owner, upgrade) catch _ {}
+  prove every key: Text {
+    identical(registry.rivals(owner, key), start.rivals(owner, key))
+  } by {
+    replacing_keeps_rivals(start, owner, upgrade, key)
+  }
+
+  proof saved_goes_back(start, registry, owner, saved)
+  _ = registry.replace(owner, saved)
+  proof alike_list_alike(registry, start)
+  registry
+}
+
+// Returns a fresh registry where the same owners registered their present bundles in the same
+// order, and the same ones were suspended. This holds of any registry, whatever it has been
+// through.
+pub fn a_fresh_registry_agrees(actual: Plugins) -> Plugins {
+  claim succeeds and are_alike(result, actual)
+  claim if succeeds { result.visible_keys().keys() == actual.visible_keys().keys() }
+
+  var fresh = Plugins.new()
+  for done in 0..actual.owners().size {
+    // The fresh registry has just what the owners so far have in the other.
+    invariant has_only(fresh, actual, actual.owner_order()[..done])
+
+    register_as_in(edit fresh, actual, done)
+  }
+
+  proof all_owners_have_all(fresh, actual)
+  proof alike_list_alike(fresh, actual)
+  fresh
+}
+
+// Gives the fresh registry the other one's next owner.
+fn register_as_in(edit fresh: Plugins, actual: Plugins, done: Int) {
+  proved require 0 <= done < actual.owner_order().size
+  proved require has_only(fresh, actual, actual.owner_order()[..done])
+
+  claim succeeds and has_only(fresh, actual, actual.owner_order()[..done + 1])
+
+  owner = actual.owners()[done]
+  bundle = actual.bundle(owner) else fail UnknownOwner {}
+  proof next_owner_joins(fresh, actual, done, bundle)
+  _ = fresh.register(owner, bundle)
+  if actual.status(owner) == :suspended { _ = fresh.suspend(owner) }
 }
 
 // Returns whether the change was accepted.

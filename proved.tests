@@ -79,3 +79,18 @@ test "the laws go through replacements, even those of an owner that is suspended
     resuming_restores_precedence(icons, "theme", [upgrades("theme", "star")])
   expect resumed.get("save") == "star" and never_suspended.get("save") == "star"
 }
+
+test "the laws about reading back go through their changes" {
+  history: List<Change> = [
+    joins("core", "disk"),
+    joins("theme", "cloud"),
+    upgrades("core", "tape"),
+    Change { owner: "theme", action: :suspend },
+  ]
+
+  (icons, accepted) = bundles_read_back(history, "core")
+  expect accepted == history
+  restored = rolling_back_restores(icons, "core", [])
+  fresh = a_fresh_registry_agrees(icons)
+  expect restored.get("save") == "tape" and fresh.get("save") == "tape"
+}

@@ -1,7 +1,7 @@
 // The lemmas behind the rule that a ranking follows the order of the owners, whatever the change.
 part of stack
 
-proof fn placed_at<Owner: Equal, Value>(
+pub proof fn placed_at<Owner: Equal, Value>(
   ranking: [Contender<Owner, Value>],
   placed: Contender<Owner, Value>,
   order: [Owner],

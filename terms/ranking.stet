@@ -197,7 +197,7 @@ proof fn splits_at<Owner, Value>(ranking: [Contender<Owner, Value>], at: Int, pr
 }
 
 // Filtering out an owner that holds one place is the same as removing that place.
-proof fn leaves_from<Owner: Equal, Value>(ranking: [Contender<Owner, Value>], at: Int) {
+pub proof fn leaves_from<Owner: Equal, Value>(ranking: [Contender<Owner, Value>], at: Int) {
   require 0 <= at < ranking.size
 
   spec owner = ranking[at].owner

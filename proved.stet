@@ -61,7 +61,14 @@ pub fn every_offer_is_kept(history: [Change]) -> (Plugins, List<Change>) {
   // follows, are those of the bundle that it registered.
   claim every owner: Text { knows_owner(result.0, result.1, owner) }
 
-  replay(history)
+  (registry, accepted) = replay(history)
+
+  // No contender is in a ranking twice, so the winner isn't also hidden.
+  prove every key: Text { has_no_twins(registry.ranking(key)) } by {
+    order_has_no_twins(accepted, registry.ranking(key))
+  }
+
+  (registry, accepted)
 }
 
 // Returns the same two things, for the law about the order of the visible keys.

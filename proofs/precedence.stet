@@ -218,3 +218,13 @@ proof fn pair_extends(order: [Text], accepted: [Change], change: Change, a: Text
   if change.action is :register(_) { arriving_moves_nobody(order, change.owner) }
   if change.action is :withdraw { others_keep_order(order, change.owner) }
 }
+
+spec fn has_no_twins(ranking: Ranking) -> Bool {
+  every at in 0..ranking.size { not ranking.without(at).has(ranking[at]) }
+}
+
+proof fn order_has_no_twins(accepted: [Change], ranking: Ranking) {
+  require are_in_order(accepted, ranking)
+
+  claim has_no_twins(ranking)
+}

@@ -121,8 +121,9 @@ pub fn Roster.remove(edit self, owner: Owner) {
   @arrivals = proof_only(Arrivals { owners: order.without(at) })
 }
 
-// Whether one owner arrived after another.
-pub fn Roster.is_later(self, owner: Owner, other: Owner) -> Bool {
+// Whether one owner arrived after another. If this were `pub`, each importer's release would prove
+// its `proved require` again.
+internal fn Roster.is_later(self, owner: Owner, other: Owner) -> Bool {
   proved require @order().has(owner) and @order().has(other)
 
   claim never panics

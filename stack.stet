@@ -54,8 +54,9 @@ pub fn Stack.add(edit self, take contender: Contender<Owner, Value>) -> Bool {
 }
 
 // Adds a contender in place of any that its owner has here. The roster breaks its ties. Returns
-// whether the visible value changed.
-pub fn Stack.put<Owner: Copy, Value>(
+// whether the visible value changed. If this were `pub`, each importer's release would prove its
+// `proved require` again.
+internal fn Stack.put<Owner: Copy, Value>(
   edit self,
   take contender: Contender<Owner, Value>,
   roster: Roster<Owner>,

@@ -10,11 +10,11 @@ cd "$program"
 stet new . tool empty
 stet add "$package" plugins/withdrawable
 
-# If one of the package's guards needs a claim, a release proves the claims again for the user's
-# types, which is slow and may fail.
+# If one of the package's guards needs a claim, or a `pub fn` has a `proved require`, a release
+# proves the claims again for the user's types, which is slow and may fail.
 release() {
   stet release
-  if grep 'that claims prove' out/main.report; then
+  if grep -E 'that claims prove|Stet proved [0-9]+ claim' out/main.report; then
     echo "the release relied on the package's claims" >&2
     exit 1
   fi

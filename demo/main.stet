@@ -48,4 +48,10 @@ fn main() {
   report(commands, "git is suspended", after_suspending)
   after_resuming = commands.resume("git")
   report(commands, "git is resumed", after_resuming)
+
+  previous = commands.bundle("git") else panic("git is loaded")
+  after_upgrading = commands.replace("git", [Entry { key: "save", value: save_to(_, "a branch") }])
+  report(commands, "git is upgraded", after_upgrading)
+  after_rolling_back = commands.replace("git", previous)
+  report(commands, "git is rolled back", after_rolling_back)
 }

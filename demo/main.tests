@@ -23,6 +23,10 @@ test "saving falls back to the disk, and not to the cloud that was withdrawn" {
       save now saves the draft to the disk
     git is resumed
       save now saves the draft to a commit
+    git is upgraded
+      save now saves the draft to a branch
+    git is rolled back
+      save now saves the draft to a commit
 
     """
 }

@@ -104,6 +104,8 @@ fn replay(history: [Change]) -> (Plugins, List<Change>) {
 
     // The owners are in the order of their latest registrations.
     invariant identical(registry.owner_order(), standing_owners(accepted))
+
+    // So a replacement, which goes by that order, breaks its ties as the history does.
     invariant follows_registrations(registry.owner_order(), accepted)
 
     apply_and_record(edit registry, edit accepted, change)

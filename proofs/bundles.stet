@@ -169,6 +169,8 @@ proof fn replacing_keeps_claims<Owner: Key + Copy + Owned, K: Key + Copy + Owned
       is_marked(ranking_in(after, key), other, before.status(other) == :suspended)
     }
   } by {
+    // An importer that says `must not panic` proves this for its own types, and some need this
+    // step.
     replacing_one_key(before, owner, status, bundle, key, other)
   }
 }

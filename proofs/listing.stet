@@ -31,8 +31,6 @@ proof fn leaving_commutes_for_owners(owners: [Text], change: Change, leaver: Tex
     owners_after(owners, change).filter(other => other != leaver),
     if change.owner == leaver { rest } else { owners_after(rest, change) },
   )
-
-  filters_commute(owners, other => other != change.owner, other => other != leaver)
 }
 
 proof fn filters_commute<T: Exact>(items: [T], f: fn(T) -> Bool, g: fn(T) -> Bool) {

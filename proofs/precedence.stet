@@ -144,10 +144,6 @@ proof fn replacing_follows(
   longer = accepted + [change]
   others = without(ranking, change.owner)
   replaced = after(ranking, key, change, setting)
-  prove identical(
-    replaced,
-    with_offer(ranking, change.owner, offer(longer, change.owner, key), setting.order),
-  )
   prove are_offered(longer, key, others)
   leaving_keeps_order(setting.order, ranking, change.owner)
   if offer(longer, change.owner, key) is some(placed) {
@@ -162,9 +158,6 @@ proof fn orders_agree(order: [Text], accepted: [Change], ranking: Ranking) {
   require follows_registrations(order, accepted) and is_in_order(order, ranking)
 
   claim are_in_order(accepted, ranking)
-
-  unfold follows_registrations(order, accepted)
-  unfold is_in_order(order, ranking)
 }
 
 proof fn order_follows(registry: Plugins, accepted: [Change], change: Change) {
@@ -191,14 +184,6 @@ proof fn order_extends(order: [Text], accepted: [Change], change: Change) {
   } by {
     pair_extends(order, accepted, change, a, b)
   }
-
-  prove every a: Text {
-    owners_after(order, change).has(a) == (standing(accepted + [change], a) is not none)
-  } by {
-    pair_extends(order, accepted, change, a, a)
-  }
-
-  unfold follows_registrations(owners_after(order, change), accepted + [change])
 }
 
 proof fn pair_extends(order: [Text], accepted: [Change], change: Change, a: Text, b: Text) {
@@ -211,11 +196,9 @@ proof fn pair_extends(order: [Text], accepted: [Change], change: Change, a: Text
   claim comes_after(owners_after(order, change), a, b)
     == (registered_at(longer, a) > registered_at(longer, b))
 
-  unfold follows_registrations(order, accepted)
   history_extends(accepted, change)
   prove comes_after(order, a, b) == (registered_at(accepted, a) > registered_at(accepted, b))
   prove owners_after(order, change).has(b) == (standing(longer, b) is not none)
-  if change.action is :register(_) { arriving_moves_nobody(order, change.owner) }
   if change.action is :withdraw { others_keep_order(order, change.owner) }
 }
 

@@ -12,34 +12,6 @@ proof fn saved_fits(registry: Plugins, owner: Text, saved: [Entry<Text, Text>]) 
   require is_read_from(registry, owner, saved)
 
   claim registry.fits(owner, saved)
-
-  prove every i in 0..saved.size {
-    every j in 0..i { saved[i].key != saved[j].key }
-  } by {
-    repeats_are_counted(keys_in(saved), j, i)
-  }
-
-  prove every entry in saved {
-    every rival in registry.rivals(owner, entry.key) {
-      not rival.is_exclusive and not entry.is_exclusive
-    }
-  } by {
-    entry_has_room(registry, owner, entry)
-  }
-}
-
-proof fn repeats_are_counted(keys: [Text], first: Int, second: Int) {
-  require 0 <= first < second < keys.size
-
-  claim if keys[first] == keys[second] { keys.count_of(keys[first]) > 1 }
-}
-
-proof fn entry_has_room(registry: Plugins, owner: Text, entry: Entry<Text, Text>) {
-  require registry.has_entry(owner, entry)
-
-  claim every rival in registry.rivals(owner, entry.key) {
-    not rival.is_exclusive and not entry.is_exclusive
-  }
 }
 
 proof fn bundle_follows(
@@ -55,7 +27,6 @@ proof fn bundle_follows(
   saved_fits(registry, owner, saved)
   prove knows_owner(registry, accepted, owner)
   if standing(accepted, owner) is some(own) {
-    prove own.bundle.size == saved.size
     prove every at in 0..saved.size { own.bundle[at].key == saved[at].key } by {
       prove keys_in(own.bundle)[at] == keys_in(saved)[at]
     }
@@ -63,7 +34,6 @@ proof fn bundle_follows(
     prove every at in 0..saved.size { own.bundle[at] == saved[at] } by {
       prove are_offered(accepted, saved[at].key, registry.ranking(saved[at].key))
       prove registry.has_entry(owner, saved[at])
-      find_at(own.bundle, entry => entry.key == saved[at].key, at)
     }
   }
 }
@@ -86,11 +56,7 @@ proof fn saved_offers(
 
   prove is_marked(registry.ranking(key), owner, status == :suspended)
 
-  if saved.find_where(entry => entry.key == key) is some(at) {
-    prove registry.has_entry(owner, saved[at])
-  } else {
-    prove keys_in(saved).count_of(key) == 0
-  }
+  if saved.find_where(entry => entry.key == key) is none { prove keys_in(saved).count_of(key) == 0 }
 }
 
 proof fn replacing_keeps_rivals(
@@ -150,8 +116,6 @@ proof fn contender_goes_back(ranking: Ranking, own: Contender<Text, Text>, order
   at = ranking.find(own) else 0
   leaves_from(ranking, at)
   others = ranking[..at] + ranking[at + 1..]
-  prove identical(without(ranking, own.owner), others)
-  unfold is_in_order(order, ranking)
   placed_at(others, own, order, at)
 }
 
@@ -178,7 +142,6 @@ proof fn all_owners_have_all(fresh: Plugins, actual: Plugins) {
   claim are_alike(fresh, actual)
 
   prove every key: Text { identical(fresh.ranking(key), actual.ranking(key)) } by {
-    unfold is_in_order(actual.owner_order(), actual.ranking(key))
     filter_all(actual.ranking(key), it => actual.owner_order().has(it.owner))
   }
 }
@@ -253,7 +216,6 @@ proof fn only_one_fewer(ranking: Ranking, order: [Text], done: Int) {
   owner = order[done]
   fewer = order[..done]
   more = order[..done + 1]
-  prove every other: Text { fewer.has(other) == (more.has(other) and other != owner) }
   filters_merge(
     ranking,
     it => more.has(it.owner),
@@ -288,16 +250,12 @@ proof fn latest_goes_back(ranking: Ranking, own: Contender<Text, Text>, order: [
   prove every it in before { position_in(order, it.owner) < done }
   unfold with_placed(before, own, order)
   filter_same(before, it => it.priority > own.priority, it => outranks(order, it, own))
-  filter_same(before, it => it.priority <= own.priority, it => not outranks(order, it, own))
 }
 
 proof fn only_keeps_order(ranking: Ranking, order: [Text], owners: [Text]) {
   require is_in_order(order, ranking)
 
   claim is_in_order(order, only(ranking, owners))
-
-  unfold is_in_order(order, ranking)
-  unfold is_in_order(order, only(ranking, owners))
 }
 
 proof fn suspending_the_latest(ranking: Ranking, latest: Contender<Text, Text>) {

@@ -165,7 +165,6 @@ proof fn sides_rejoin(ranking: Ranking, placed: Contender<Text, Text>, order: [T
       + ranking.filter(it => not outranks(order, it, placed)),
   )
 
-  unfold is_in_order(order, ranking)
   at = ranking.find_where(it => not outranks(order, it, placed)) else ranking.size
   sides_meet_at(ranking, placed, order, at)
 }

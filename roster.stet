@@ -51,6 +51,7 @@ pub fn Roster.add(edit self, owner: Owner) {
   if @nodes.has(owner) { return }
   if @next_number == Int.max_value() { @renumber() }
   spec order = @order()
+  spec before = @nodes
   earlier = replace(edit @last, some(owner))
   if earlier is some(previous) {
     edit links = @nodes.get(previous) else panic("a link leads to an owner on the roster")
@@ -60,6 +61,7 @@ pub fn Roster.add(edit self, owner: Owner) {
   }
 
   @nodes.put(owner, Node { earlier, later: none, number: @next_number })
+  proof arriving_keeps_numbers(before, @nodes, order, owner, @next_number)
   @next_number += 1
   @arrivals = proof_only(Arrivals { owners: order + [owner] })
 }

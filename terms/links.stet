@@ -51,6 +51,21 @@ spec fn closes_gap<Owner: Key>(
   }
 }
 
+proof fn arriving_keeps_numbers<Owner: Key>(
+  before: Map<Owner, Node<Owner>>,
+  after: Map<Owner, Node<Owner>>,
+  order: [Owner],
+  latest: Owner,
+  next: Int,
+) {
+  require are_numbered(before, order, next) and not order.has(latest)
+  require every owner: Owner {
+    number_of(after, owner) == if owner == latest { next } else { number_of(before, owner) }
+  }
+
+  claim are_numbered(after, order + [latest], next + 1)
+}
+
 // Filtering out an owner is the same as removing its one place.
 proof fn leaves_from<Owner: Equal>(order: [Owner], at: Int) {
   require 0 <= at < order.size and order.all_distinct(owner => owner)

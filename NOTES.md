@@ -1,7 +1,11 @@
 # Notes
 
 ## Open questions about the spec
-None.
+- Should `suspend_all` and `resume_all` return a key that ends up showing the value that it began
+  with? Say `core`, `git` and `theme` offer "disk", "commit" and "disk" for `save`. Suspending
+  `theme` and then `git` by hand returns `save` both times, so the safe mode ticket's joined list
+  has it. But `save` shows "disk" before and after, so rule 6 forbids it. The ticket doesn't mention
+  that rule, so it stands, and such a key is left out. The rest of the list is as the ticket says.
 
 ## Rules that must always hold
 1. A key shows the value with the highest priority among the owners that aren't suspended, and the
@@ -22,6 +26,10 @@ None.
    same ones were suspended.
 10. Reading an owner's bundle, replacing it, and at once putting back what was read succeeds, and
     everything then reads as it did before.
+11. After `suspend_all` or `resume_all` succeeds, everything reads as if those owners had been
+    suspended or resumed one by one.
+12. If `suspend_all` or `resume_all` fails, nothing has changed, wherever the unknown owner stands
+    in the list.
 
 ## Other rules
 - A claim on a key that another owner offers is refused.
@@ -39,6 +47,8 @@ None.
   is suspended, and those that it drops are freed at once.
 - Suspending a suspended owner, or resuming an active one, succeeds and changes nothing. One resume
   undoes any number of suspensions.
+- A call of `suspend_all` or `resume_all` is one change. Its keys stand where they're first met in
+  the lists that its owners would return one by one, which isn't always their bundles' order.
 - An owner that is withdrawn and registers again counts as the latest, and starts out active.
 - A bundle may be empty, and its owner is registered all the same.
 - A priority is any Int, and is 0 if it's left out.

@@ -151,6 +151,18 @@ pub fn Stack.set_suspended(edit self, at: Int, is_suspended: Bool) -> Bool {
   @makes_a_difference(at)
 }
 
+// Whether the visible value changed when these owners were switched on or off. Nobody moves for
+// that, so the old winner can still be found, which saves copying its value.
+pub fn Stack.was_changed_by(self, switched: Set<Owner>) -> Bool {
+  before = @contenders.find_where(other => other.is_suspended == switched.has(other.owner))
+  after = @contenders.find_where(other => not other.is_suspended)
+  if before is some(was) and after is some(now) {
+    return was != now and @contenders[was].value != @contenders[now].value
+  }
+
+  before != after
+}
+
 // Whether the key shows one value when the contender at this position takes part, and another or
 // none when it doesn't. Asking this saves copying the value from before a change.
 fn Stack.makes_a_difference(self, at: Int) -> Bool {

@@ -306,6 +306,20 @@ pub fn Registry.resume(edit self, owner: Owner) -> List<K> fails UnknownOwner {
   @set_status(owner, :active)
 }
 
+// Suspends each of these owners in turn, or else fails and changes nothing. Returns the keys whose
+// visible value changed, each where it's first met in the lists that `suspend` would have returned.
+// A key that ends up with the value that it began with hasn't changed.
+pub fn Registry.suspend_all(edit self, owners: [Owner]) -> List<K> fails UnknownOwner {
+  @set_statuses(owners, :suspended)
+}
+
+// Resumes each of these owners in turn, or else fails and changes nothing. Returns the keys whose
+// visible value changed, each where it's first met in the lists that `resume` would have returned.
+// A key that ends up with the value that it began with hasn't changed.
+pub fn Registry.resume_all(edit self, owners: [Owner]) -> List<K> fails UnknownOwner {
+  @set_statuses(owners, :active)
+}
+
 // Returns none if the owner isn't registered.
 pub fn Registry.status(self, owner: Owner) -> Status? { @registrations.get(owner)?.status }
 
@@ -477,6 +491,27 @@ fn Registry.set_status(edit self, owner: Owner, status: Status) -> List<K> fails
   }
 
   changed
+}
+
+fn Registry.set_statuses(edit self, owners: [Owner], status: Status) -> List<K> fails UnknownOwner {
+  var switched = Set<Owner>()
+  for owner in owners {
+    was = @status(owner) else fail UnknownOwner {}
+    if was != status { switched.add(owner) }
+  }
+
+  var changed = Set<K>()
+  for owner in owners {
+    for key in take @set_status(owner, status) { changed.put(key) }
+  }
+
+  // One owner may have changed a key's value, and a later one changed it back.
+  changed.retain(key => {
+    stack = @stacks.get(key) else panic("each key in an accepted bundle has a stack")
+    stack.was_changed_by(switched)
+  })
+
+  changed.into_list()
 }
 
 // Returns the first reason to refuse one of a bundle's entries, if there is one. Whatever the owner

@@ -278,6 +278,7 @@ test "every call but hidden and bundle works for values that can't be copied" {
   expect commands.visible_keys().keys() == ["save"] and commands.status("core") == :active
   expect commands.owners() == ["core"]
   expect commands.suspend("core") == ["save"] and commands.resume("core") == ["save"]
+  expect commands.suspend_all(["core"]) == ["save"] and commands.resume_all(["core"]) == ["save"]
   upgrade = Command { name: "cloud", handle: Handle {} }
   expect commands.replace("core", [Entry { key: "save", value: upgrade }]) == ["save"]
   expect commands.withdraw("core") == ["save"]

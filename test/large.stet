@@ -32,6 +32,10 @@ fn exercise(owner_count: Size, key_count: Size) {
     insist(registry.resume(owner) == keys, "resuming a later owner changes every key")
   }
 
+  owners = registry.owners()
+  insist(registry.suspend_all(owners.reversed()) == keys, "a safe mode reports each key once")
+  insist(registry.resume_all(owners) == keys, "leaving a safe mode reports each key once")
+
   for owner in 0..latest {
     insist(registry.withdraw(owner).is_empty(), "withdrawing a hidden owner changes nothing")
   }
@@ -58,6 +62,11 @@ fn come_and_go(owner_count: Size) {
 
   expected = (owners.filter(owner => owner % 2 == 0) + leavers).map(owner => "{owner}")
   insist(registry.visible_keys().keys() == expected, "those that registered again come last")
+  insist(registry.suspend_all(registry.owners()) == expected, "a safe mode joins every key")
+  for owner in owners {
+    insist(registry.resume_all([owner]) == ["{owner}"], "a short list changes only its own keys")
+  }
+
   Console.print("owners {owner_count}, each with its own key: {Clock.monotonic() - started}")
 }
 

@@ -283,3 +283,14 @@ test "every call but hidden and bundle works for values that can't be copied" {
   expect commands.replace("core", [Entry { key: "save", value: upgrade }]) == ["save"]
   expect commands.withdraw("core") == ["save"]
 }
+
+test "a value that can't be copied is still compared with the one from before a safe mode" {
+  var commands = Registry<Int, Text, Command>.new()
+  for owner, name in ["disk", "cloud", "disk"] {
+    _ = commands.register(owner, [
+      Entry { key: "save", value: Command { name, handle: Handle {} } },
+    ])
+  }
+
+  expect commands.suspend_all([2, 1]) == [] and commands.resume_all([1, 2]) == []
+}

@@ -56,6 +56,37 @@ test "a replacement that hands a key to or from a NaN is a change, but not betwe
   expect swaps(0.0, -0.0) == never_changed and swaps(gain(0.0), gain(-0.0)) == never_changed
 }
 
+// Suspends and resumes the top two of three owners, in both orders.
+fn safe_modes<Value: Equal + Copy + Owned>(
+  below: Value,
+  between: Value,
+  above: Value,
+) -> List<List<Text>> {
+  var gains = Registry<Text, Text, Value>.new(), reports = List<List<Text>>()
+  _ = gains.register("core", offer(below))
+  _ = gains.register("middle", offer(between))
+  _ = gains.register("top", offer(above))
+  reports.push(gains.suspend_all(["top", "middle"]))
+  reports.push(gains.resume_all(["middle", "top"]))
+  reports.push(gains.suspend_all(["middle", "top"]))
+  reports.push(gains.resume_all(["top", "middle"]))
+  reports
+}
+
+test "a NaN that wins before or after several owners are switched is a change" {
+  (below, above) = each((nan, 1.0), (1.0, nan), (nan, nan))
+  between = each(nan, 1.0, 2.0)
+  expect safe_modes(below, between, above) == always_changed
+  expect safe_modes(gain(below), gain(between), gain(above)) == always_changed
+}
+
+test "a value that only wins partway through such a call isn't a change, even a NaN" {
+  (below, above) = each((1.0, 1.0), (0.0, -0.0), (-0.0, 0.0))
+  between = each(nan, 1.0, 2.0)
+  expect safe_modes(below, between, above) == never_changed
+  expect safe_modes(gain(below), gain(between), gain(above)) == never_changed
+}
+
 // Shows and hides a key's only value in every way, and returns what each call reports.
 fn comings_and_goings<Value: Equal + Copy + Owned>(value: Value) -> List<List<Text>> {
   var gains = Registry<Text, Text, Value>.new(), reports = List<List<Text>>()
@@ -87,6 +118,8 @@ fn calls_around<Value: Equal + Copy + Owned>(winner: Value, loser: Value) -> Lis
   reported.append(gains.replace("sleeper", offer(loser, 2)))
   reported.append(gains.suspend("loser"))
   reported.append(gains.resume("loser"))
+  reported.append(gains.suspend_all(["sleeper", "loser"]))
+  reported.append(gains.resume_all(["winner", "loser"]))
   reported.append(gains.withdraw("loser"))
   reported.append(gains.suspend("sleeper"))
   reported.append(gains.withdraw("sleeper"))

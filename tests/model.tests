@@ -145,19 +145,23 @@ test "every answer matches the model's" (steps: List<Step>) {
   var registry = Slots.new(), model = Model {}
   for step in steps {
     expect apply(edit registry, step) == model.apply(step)
-    for key in Slot.all {
-      winner = model.winner(key)
-      expect registry.winner(key) == winner and registry.get(key) == winner?.value
-      expect registry.hidden(key) == model.ranking(key).filter(contender => contender != winner)
-      expect registry.visible_keys().has(key) == (winner is not none)
-    }
+    expect_matches(registry, model)
+  }
+}
 
-    expect registry.visible_keys().keys() == model.visible_keys()
-    expect registry.owners() == model.accepted.map(accepted => accepted.owner)
-    for owner in Plugin.all {
-      own = model.accepted.first_where(accepted => accepted.owner == owner)
-      expect registry.status(owner) == own?.status and registry.bundle(owner) == own?.bundle
-    }
+fn expect_matches(registry: Slots, model: Model) {
+  for key in Slot.all {
+    winner = model.winner(key)
+    expect registry.winner(key) == winner and registry.get(key) == winner?.value
+    expect registry.hidden(key) == model.ranking(key).filter(contender => contender != winner)
+    expect registry.visible_keys().has(key) == (winner is not none)
+  }
+
+  expect registry.visible_keys().keys() == model.visible_keys()
+  expect registry.owners() == model.accepted.map(accepted => accepted.owner)
+  for owner in Plugin.all {
+    own = model.accepted.first_where(accepted => accepted.owner == owner)
+    expect registry.status(owner) == own?.status and registry.bundle(owner) == own?.bundle
   }
 }
 
@@ -282,5 +286,76 @@ test "any replacement among any three owners matches the model" {
       expect registry_after.winner(:save) == winner
       expect registry_after.hidden(:save) == model_after.ranking(:save).filter(it => it != winner)
     }
+  }
+}
+
+// The ticket's words: one owner after another, with each key where it's first met. A key that ends
+// as it began is left out, as it is from any change.
+fn Model.switch_all(edit self, owners: [Plugin], status: Status) -> Outcome {
+  before = copy self
+  var joined = List<Slot>()
+  for owner in owners {
+    :changed(keys) = @apply(switching(owner, status)) else {
+      @accepted = before.accepted
+      return :unknown_owner
+    }
+
+    for key in keys { joined.push_unique(key) }
+  }
+
+  // Every key is compared, and not just the joined ones.
+  changed = Slot.all.filter(key => @winner(key)?.value != before.winner(key)?.value)
+  :changed(changed.sorted_by(key => joined.find(key) else panic("some owner changed the key")))
+}
+
+fn switching(owner: Plugin, status: Status) -> Step {
+  if status == :suspended { :suspend(owner) } else { :resume(owner) }
+}
+
+fn switch_all(edit registry: Slots, owners: [Plugin], status: Status) -> Outcome {
+  keys = {
+    if status == :suspended { registry.suspend_all(owners) } else { registry.resume_all(owners) }
+  } catch _ {
+    return :unknown_owner
+  }
+
+  :changed(keys)
+}
+
+data Round { steps: List<Step>, owners: List<Plugin>, status: Status }
+
+test "suspending or resuming several owners matches the model, among other changes" (
+  rounds: List<Round>,
+) {
+  var registry = Slots.new(), model = Model {}
+  for Round { steps, owners, status } in rounds {
+    for step in steps { expect apply(edit registry, step) == model.apply(step) }
+
+    // A random list often has an unknown owner, so it's tried again without those.
+    for listed in [owners, owners.filter(owner => registry.status(owner) is not none)] {
+      expect switch_all(edit registry, listed, status) == model.switch_all(listed, status)
+      expect_matches(registry, model)
+    }
+  }
+}
+
+// Random steps seldom change a value and change it back, so this tries every list of three.
+test "suspending or resuming any three of any three owners matches the model" {
+  var registry = Slots.new(), model = Model {}, steps = List<Step>()
+  owners = Plugin.all[..3]
+  for at, owner in owners {
+    shared_offer = plain_offer(:save, each(false, true), 0)
+    steps.push(:register_two(owner, shared_offer, plain_offer(Slot.all[1 + at % 2], true, 0)))
+    if each(false, true) { steps.push(:suspend(owner)) }
+  }
+
+  for step in steps { expect apply(edit registry, step) == model.apply(step) }
+
+  // The fourth owner is unknown.
+  listed = List.filled_by(3, _ => Plugin.all[each(0..4)])
+  for status in Status.all {
+    var registry_after = copy registry, model_after = copy model
+    expect switch_all(edit registry_after, listed, status) == model_after.switch_all(listed, status)
+    expect_matches(registry_after, model_after)
   }
 }

@@ -34,3 +34,4 @@ example() {
 
 example 1 '[]\nsave is now disk\n'
 example 2 'upgraded: find, open\nrolled back: open, find\n'
+example 3 'safe mode: log, save\nback to normal: save, log\n'

@@ -350,6 +350,8 @@ fn make_every_call<Owner: Key + Copy + Owned, K: Key + Copy + Owned, Value: Equa
   _ = registry.replace(owner, [entry])
   _ = registry.suspend(owner)
   _ = registry.resume(owner)
+  _ = registry.suspend_all([owner])
+  _ = registry.resume_all([owner])
   _ = registry.withdraw(owner)
 }
 

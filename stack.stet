@@ -154,6 +154,10 @@ pub fn Stack.set_suspended(edit self, at: Int, is_suspended: Bool) -> Bool {
 // Whether the visible value changed when these owners were switched on or off. Nobody moves for
 // that, so the old winner can still be found, which saves copying its value.
 pub fn Stack.was_changed_by(self, switched: Set<Owner>) -> Bool {
+  claim if has_distinct_owners(@contenders) {
+    result == shows_change(with_switched(@contenders, switched), @contenders)
+  }
+
   before = @contenders.find_where(other => other.is_suspended == switched.has(other.owner))
   after = @contenders.find_where(other => not other.is_suspended)
   if before is some(was) and after is some(now) {

@@ -3,7 +3,7 @@
 
 pub module
 
-part terms/registry, proofs/bundles
+part terms/registry, terms/switching, proofs/bundles, proofs/switching
 
 // A panic partway through a change would leave a bundle half applied. The lookups that rely on
 // Registry's claims panic explicitly, or else an importer's release would have to prove those
@@ -14,8 +14,9 @@ import ./roster { Roster }
 import ./stack {
   Stack, arriving_keeps_order, can_place, is_in_order, is_marked, latest_is_placed,
   leaving_keeps_marks, leaving_keeps_order, places_held, placing_adds, shown, shows_change,
-  shows_replacement, suspending_keeps_order, with_latest, with_placed, with_suspended,
-  withdrawing_keeps_order, without,
+  shows_replacement, single_places_are_distinct, suspending_keeps_order, with_latest, with_placed,
+  with_suspended, withdrawing_keeps_order, without, has_distinct_owners, no_change_twice,
+  suspending_one_more, with_all_suspended, with_switched,
 }
 
 // One owner's value for a key.
@@ -310,6 +311,11 @@ pub fn Registry.resume(edit self, owner: Owner) -> List<K> fails UnknownOwner {
 // visible value changed, each where it's first met in the lists that `suspend` would have returned.
 // A key that ends up with the value that it began with hasn't changed.
 pub fn Registry.suspend_all(edit self, owners: [Owner]) -> List<K> fails UnknownOwner {
+  claim never panics
+  claim fails == owners.any(owner => (old self).status(owner) is none)
+  claim if succeeds { @differs_only_in_statuses(old self, owners, :suspended) }
+  claim if succeeds { lists_switches(result, owners, :suspended, old self, self) }
+
   @set_statuses(owners, :suspended)
 }
 
@@ -317,6 +323,11 @@ pub fn Registry.suspend_all(edit self, owners: [Owner]) -> List<K> fails Unknown
 // visible value changed, each where it's first met in the lists that `resume` would have returned.
 // A key that ends up with the value that it began with hasn't changed.
 pub fn Registry.resume_all(edit self, owners: [Owner]) -> List<K> fails UnknownOwner {
+  claim never panics
+  claim fails == owners.any(owner => (old self).status(owner) is none)
+  claim if succeeds { @differs_only_in_statuses(old self, owners, :active) }
+  claim if succeeds { lists_switches(result, owners, :active, old self, self) }
+
   @set_statuses(owners, :active)
 }
 
@@ -494,24 +505,57 @@ fn Registry.set_status(edit self, owner: Owner, status: Status) -> List<K> fails
 }
 
 fn Registry.set_statuses(edit self, owners: [Owner], status: Status) -> List<K> fails UnknownOwner {
+  claim never panics
+  claim fails == owners.any(owner => (old self).status(owner) is none)
+  claim if succeeds { @differs_only_in_statuses(old self, owners, status) }
+  claim if succeeds { lists_switches(result, owners, status, old self, self) }
+
   var switched = Set<Owner>()
-  for owner in owners {
+  for done, owner in owners {
+    invariant @are_switched(owners[..done], status, switched)
+
     was = @status(owner) else fail UnknownOwner {}
     if was != status { switched.add(owner) }
   }
 
-  var changed = Set<K>()
-  for owner in owners {
-    for key in take @set_status(owner, status) { changed.put(key) }
+  var met = Set<K>()
+  for done, owner in owners {
+    invariant @differs_only_in_statuses(old self, owners[..done], status)
+    invariant identical(
+      members(met),
+      without_repeats((old self).changes_in_turn(owners[..done], status)),
+    )
+
+    spec before = self
+    keys = @set_status(owner, status)
+    proof taking_a_turn(old self, before, self, owners, done, status, keys)
+    spec earlier = (old self).changes_in_turn(owners[..done], status)
+    proof meeting_more(earlier, keys)
+    add_keys(edit met, keys)
   }
 
-  // One owner may have changed a key's value, and a later one changed it back.
-  changed.retain(key => {
-    stack = @stacks.get(key) else panic("each key in an accepted bundle has a stack")
-    stack.was_changed_by(switched)
-  })
+  proof turns_add_up(old self, self, owners, status, switched, members(met))
+  @still_changed(met, switched)
+}
 
-  changed.into_list()
+// Leaves out any key that one of the switched owners changed, and a later one changed back.
+fn Registry.still_changed(self, take keys: Set<K>, switched: Set<Owner>) -> List<K> {
+  proved require every key in members(keys) { @ranking(key).size > 0 }
+
+  claim never panics
+  claim identical(result, members(old keys).filter(key => @shows_switch(key, switched)))
+
+  prove every key: K { has_distinct_owners(@ranking(key)) } by { owners_are_distinct(self, key) }
+  var changed = List<K>()
+  spec all = members(keys)
+  for at, key in take keys.into_list() {
+    invariant identical(changed, all[..at].filter(done => @shows_switch(done, switched)))
+
+    stack = @stacks.get(key) else panic("each key in an accepted bundle has a stack")
+    if stack.was_changed_by(switched) { changed.push(key) }
+  }
+
+  changed
 }
 
 // Returns the first reason to refuse one of a bundle's entries, if there is one. Whatever the owner
@@ -626,4 +670,17 @@ fn remove_entries<Owner: Key + Owned, K: Key + Copy + Owned, Value: Equal + Owne
   }
 
   changed
+}
+
+// Adds the keys that a set lacks, in their order.
+fn add_keys<K: Key + Copy + Owned>(edit met: Set<K>, take keys: List<K>) {
+  claim never panics
+  claim identical(members(met), with_keys(members(old met), old keys))
+
+  for at, key in take keys {
+    invariant identical(members(met), with_keys(members(old met), (old keys)[..at]))
+
+    prove met.has(key) == members(met).has(key)
+    met.put(key)
+  }
 }

@@ -149,6 +149,29 @@ pub spec fn with_suspended<Owner: Equal, Value>(
   })
 }
 
+// The same, for several owners.
+pub spec fn with_all_suspended<Owner: Equal, Value>(
+  ranking: [Contender<Owner, Value>],
+  owners: [Owner],
+  is_suspended: Bool,
+) -> [Contender<Owner, Value>] {
+  ranking.map(contender => if owners.has(contender.owner) {
+    Contender { ..contender, is_suspended }
+  } else {
+    contender
+  })
+}
+
+// These owners are suspended if they were active, and active if they were suspended.
+pub spec fn with_switched<Owner: Key, Value>(
+  ranking: [Contender<Owner, Value>],
+  switched: Set<Owner>,
+) -> [Contender<Owner, Value>] {
+  ranking.map(contender => {
+    Contender { ..contender, is_suspended: contender.is_suspended != switched.has(contender.owner) }
+  })
+}
+
 // Whether an owner's contenders are all suspended, or all active.
 pub spec fn is_marked<Owner: Equal, Value>(
   ranking: [Contender<Owner, Value>],
@@ -184,6 +207,12 @@ pub spec fn places_held<Owner: Equal, Value>(
   ranking.count(contender => contender.owner == owner)
 }
 
+pub spec fn has_distinct_owners<Owner: Equal, Value>(ranking: [Contender<Owner, Value>]) -> Bool {
+  every i, lower in ranking {
+    every j in 0..i { ranking[j].owner != lower.owner }
+  }
+}
+
 // Splitting a ranking by priority is the same as cutting it where the priorities cross that level.
 proof fn splits_at<Owner, Value>(ranking: [Contender<Owner, Value>], at: Int, priority: Int) {
   require 0 <= at <= ranking.size
@@ -217,4 +246,45 @@ pub proof fn leaving_keeps_marks<Owner: Equal, Value>(
   require is_marked(ranking, owner, is_suspended)
 
   claim is_marked(without(ranking, leaver), owner, owner != leaver and is_suspended)
+}
+
+pub proof fn suspending_one_more<Owner: Equal, Value>(
+  ranking: [Contender<Owner, Value>],
+  owners: [Owner],
+  next: Owner,
+  is_suspended: Bool,
+) {
+  spec so_far = with_all_suspended(ranking, owners, is_suspended)
+  spec after = with_all_suspended(ranking, owners + [next], is_suspended)
+
+  claim identical(after, with_suspended(so_far, next, is_suspended))
+  claim if places_held(ranking, next) == 0 { identical(after, so_far) }
+}
+
+pub proof fn single_places_are_distinct<Owner: Equal, Value>(ranking: [Contender<Owner, Value>]) {
+  require every owner: Owner { places_held(ranking, owner) <= 1 }
+
+  claim has_distinct_owners(ranking)
+
+  prove every i, lower in ranking { places_held(ranking[..i], lower.owner) == 0 } by {
+    prove identical(ranking, ranking[..i] + [lower] + ranking[i + 1..])
+    prove places_held(ranking, lower.owner) <= 1
+  }
+}
+
+// If neither of two steps changes the visible value, then nor do both together.
+pub proof fn no_change_twice<Owner: Equal, Value: Equal>(
+  ranking: [Contender<Owner, Value>],
+  earlier: [Owner],
+  owners: [Owner],
+  is_suspended: Bool,
+) {
+  require has_distinct_owners(ranking)
+
+  spec halfway = with_all_suspended(ranking, earlier, is_suspended)
+  spec after = with_all_suspended(ranking, owners, is_suspended)
+
+  claim if shows_change(ranking, after) {
+    shows_change(ranking, halfway) or shows_change(halfway, after)
+  }
 }

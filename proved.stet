@@ -10,7 +10,7 @@ import ./stack {
   sides_meet_at, with_latest, with_placed, with_suspended, without,
 }
 import ./withdrawable {
-  Entry, Registry, Status, UnknownOwner, keys_in, offer_in, with_bundle, with_offer,
+  Entry, Registry, Status, UnknownOwner, keys_in, offer_in, taking_a_turn, with_bundle, with_offer,
   without_repeats,
 }
 
@@ -236,6 +236,69 @@ pub fn suspending_never_reorders(start: Plugins, change: Change) -> (List<Text>,
   _ = apply(edit registry, change)
   proof common_keys_keep_order(start, registry)
   (start.visible_keys().keys(), registry.visible_keys().keys())
+}
+
+// A registry after some owners were suspended or resumed, and the keys that were returned.
+pub data Switched { registry: Plugins, keys: List<Text> }
+
+// Returns what comes of suspending or resuming some owners in one call, and of doing so one by one.
+pub fn one_call_matches_the_loop(
+  start: Plugins,
+  owners: [Text],
+  status: Status,
+) -> (Switched, Switched) {
+  require owners.all(owner => start.status(owner) is not none)
+
+  claim succeeds and are_alike(result.0.registry, result.1.registry)
+  claim if succeeds {
+    result.0.registry.visible_keys().keys() == result.1.registry.visible_keys().keys()
+  }
+
+  // The call returns the loop's keys, each where it's first met, but for those that end as they
+  // began.
+  claim if succeeds {
+    result.0.keys
+      == without_repeats(result.1.keys).filter(key => result.1.registry.get(key) != start.get(key))
+  }
+
+  var registry = copy start
+  keys = if status == :suspended {
+    registry.suspend_all(owners)
+  } else {
+    registry.resume_all(owners)
+  }
+
+  looped = switch_one_by_one(start, owners, status)
+  proof alike_list_alike(registry, looped.registry)
+  proof filter_same(
+    without_repeats(looped.keys),
+    key => keys.has(key),
+    key => looped.registry.get(key) != start.get(key),
+  )
+  (Switched { registry, keys }, looped)
+}
+
+// The keys are each call's in turn, so one may come several times.
+fn switch_one_by_one(start: Plugins, owners: [Text], status: Status) -> Switched {
+  proved require every owner in owners { start.status(owner) is not none }
+
+  claim succeeds and result.registry.differs_only_in_statuses(start, owners, status)
+  claim if succeeds {
+    identical(result.keys, start.changes_in_turn(owners, status))
+  }
+
+  var registry = copy start, keys = List<Text>()
+  for done, owner in owners {
+    invariant registry.differs_only_in_statuses(start, owners[..done], status)
+    invariant identical(keys, start.changes_in_turn(owners[..done], status))
+
+    spec before = registry
+    changed = if status == :suspended { registry.suspend(owner) } else { registry.resume(owner) }
+    proof taking_a_turn(start, before, registry, owners, done, status, changed)
+    keys.append(changed)
+  }
+
+  Switched { registry, keys }
 }
 
 // Returns a registry where an owner's bundle was read, replaced if the upgrade was accepted, and

@@ -94,3 +94,14 @@ test "the laws about reading back go through their changes" {
   fresh = a_fresh_registry_agrees(icons)
   expect restored.get("save") == "tape" and fresh.get("save") == "tape"
 }
+
+test "both sides of the law about several owners go through all of them" {
+  history: List<Change> = [joins("core", "disk"), joins("git", "tick"), joins("theme", "disk")]
+  (start, _) = the_strongest_offer_wins(history)
+  (called, looped) = one_call_matches_the_loop(start, ["theme", "git"], :suspended)
+  expect called.keys == [] and looped.keys == ["save", "save"]
+  for icons in [called.registry, looped.registry] { expect icons.winner("save")?.owner == "core" }
+
+  (resumed, _) = one_call_matches_the_loop(called.registry, ["git"], :active)
+  expect resumed.keys == ["save"] and resumed.registry.get("save") == "tick"
+}

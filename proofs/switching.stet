@@ -2,7 +2,7 @@
 part of withdrawable
 
 // One more owner's turn leaves what the terms say, and reports what they say.
-proof fn taking_a_turn<Owner: Key + Copy + Owned, K: Key + Copy + Owned, Value: Equal + Owned>(
+internal proof fn taking_a_turn<Owner: Key + Copy + Owned, K: Key + Copy + Owned, Value: Equal + Owned>(
   start: Registry<Owner, K, Value>,
   before: Registry<Owner, K, Value>,
   after: Registry<Owner, K, Value>,

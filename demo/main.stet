@@ -54,4 +54,10 @@ fn main() {
   report(commands, "git is upgraded", after_upgrading)
   after_rolling_back = commands.replace("git", previous)
   report(commands, "git is rolled back", after_rolling_back)
+
+  plugins = commands.owners()
+  after_switching_off = commands.suspend_all(plugins)
+  report(commands, "safe mode begins", after_switching_off)
+  after_switching_on = commands.resume_all(plugins)
+  report(commands, "safe mode ends", after_switching_on)
 }

@@ -27,6 +27,10 @@ test "saving falls back to the disk, and not to the cloud that was withdrawn" {
       save now saves the draft to a branch
     git is rolled back
       save now saves the draft to a commit
+    safe mode begins
+      save now does nothing
+    safe mode ends
+      save now saves the draft to a commit
 
     """
 }

@@ -31,6 +31,8 @@ fn main() {
   }
 
   _ = menu.resume(core)
+  _ = menu.suspend_all([core])
+  _ = menu.resume_all([core])
   for key in menu.visible_keys() { Console.print(key.name) }
   _ = menu.withdraw(core)
 }

@@ -290,6 +290,8 @@ fn switch_one_by_one(start: Plugins, owners: [Text], status: Status) -> Switched
   var registry = copy start, keys = List<Text>()
   for done, owner in owners {
     invariant registry.differs_only_in_statuses(start, owners[..done], status)
+
+    // The real calls have returned just what the claims of the one call take them to.
     invariant identical(keys, start.changes_in_turn(owners[..done], status))
 
     spec before = registry

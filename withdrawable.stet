@@ -680,7 +680,6 @@ fn add_keys<K: Key + Copy + Owned>(edit met: Set<K>, take keys: List<K>) {
   for at, key in take keys {
     invariant identical(members(met), with_keys(members(old met), (old keys)[..at]))
 
-    prove met.has(key) == members(met).has(key)
     met.put(key)
   }
 }

@@ -24,7 +24,6 @@ internal proof fn taking_a_turn<Owner: Key + Copy + Owned, K: Key + Copy + Owned
     start.changes_in_turn(owners[..at], status) + changed,
   )
 
-  prove identical(owners[..at + 1], owners[..at] + [owners[at]])
   prove every key: K {
     identical(after.ranking(key), start.ranking_when(owners[..at + 1], status, key))
   } by {
@@ -79,8 +78,6 @@ proof fn owners_are_distinct<Owner: Key + Copy + Owned, K: Key + Copy + Owned, V
   key: K,
 ) {
   claim has_distinct_owners(registry.ranking(key))
-
-  prove every owner: Owner { places_held(registry.ranking(key), owner) <= 1 }
 
   single_places_are_distinct(registry.ranking(key))
 }
@@ -163,10 +160,7 @@ spec fn with_keys<K: Equal>(met: [K], keys: [K]) -> [K] {
 proof fn meeting_more<K: Equal>(done: [K], keys: [K]) {
   claim identical(with_keys(without_repeats(done), keys), without_repeats(done + keys))
 
-  if keys.size > 0 {
-    meeting_more(done, keys[..keys.size - 1])
-    meeting_next(done, keys, keys.size - 1)
-  }
+  if keys.size > 0 { meeting_more(done, keys[..keys.size - 1]) }
 }
 
 proof fn first_met_once<K: Equal>(keys: [K]) { claim has_no_repeats(without_repeats(keys)) }

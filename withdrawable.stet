@@ -12,11 +12,11 @@ must only panic explicitly
 
 import ./roster { Roster }
 import ./stack {
-  Stack, arriving_keeps_order, can_place, is_in_order, is_marked, latest_is_placed,
-  leaving_keeps_marks, leaving_keeps_order, places_held, placing_adds, shown, shows_change,
-  shows_replacement, single_places_are_distinct, suspending_keeps_order, with_latest, with_placed,
-  with_suspended, withdrawing_keeps_order, without, has_distinct_owners, no_change_twice,
-  suspending_one_more, with_all_suspended, with_switched,
+  Stack, arriving_keeps_order, can_place, has_distinct_owners, is_in_order, is_marked,
+  latest_is_placed, leaving_keeps_marks, leaving_keeps_order, no_change_twice, places_held,
+  placing_adds, shown, shows_change, shows_replacement, single_places_are_distinct,
+  suspending_keeps_order, suspending_one_more, with_all_suspended, with_latest, with_placed,
+  with_suspended, with_switched, withdrawing_keeps_order, without,
 }
 
 // One owner's value for a key.
@@ -510,6 +510,7 @@ fn Registry.set_statuses(edit self, owners: [Owner], status: Status) -> List<K> 
   claim if succeeds { @differs_only_in_statuses(old self, owners, status) }
   claim if succeeds { lists_switches(result, owners, status, old self, self) }
 
+  // Every owner is looked up before any is changed, so that a failure changes nothing.
   var switched = Set<Owner>()
   for done, owner in owners {
     invariant @are_switched(owners[..done], status, switched)

@@ -36,3 +36,48 @@ All of it ran in a separate program that imports the package, built with `stet b
    each takes under 0.1 seconds.
 
 The open question in NOTES.md still needs an answer. The program does what is written there.
+
+## 2027-01-07, a second look
+One bug was found, in how much memory is kept. No call gave a wrong answer.
+
+### Bugs
+1. **Memory grows with owners that have left, and with replacements, if they move from key to key.**
+   - **Input.** In a `Registry<Text, Text, Text>`, `core` registers `k0` to `k9999`. Then for each
+     of those keys in turn, the owners `o0` to `o99` each register one entry for it, and all 100 are
+     withdrawn. There are never more than 10,100 entries, and at the end only `core` is left.
+   - **The right answer** is about 4 MB throughout, which is what the same calls take if they all
+     name `k0`. The ticket on the menu's order (f787c71) says that "memory doesn't grow with owners
+     that have left". The one on upgrades (d3015c7) says that it "doesn't grow with the number of
+     replacements", and README.md says that it stays level.
+   - **What it did.** A released program's peak was 12 MB after 1,000 keys, 45 MB after 5,000 and
+     83 MB after all 10,000. With 1,000 such owners it was 633 MB, and with 12 it was 13 MB.
+   - **By replacements.** If the 100 owners stay registered, and each moves its one entry to the
+     next key by `replace`, the peaks are 11, 44 and 84 MB. Moving between two keys stays at 4 MB.
+   - **Its limit.** Going over the same keys again adds nothing. So it matters to a program with
+     many lasting keys that are each crowded for a while, and hardly to one with a dozen plug-ins.
+
+### What was tried
+All of it ran in separate programs that import the package.
+- 350,000 random changes against a newly written model, in each of five builds: plain, development,
+  release, JavaScript and Wasm. Every returned list, refusal and reading call agreed.
+- Those changes used values that are equal but can be told apart, to see that the right one is
+  shown: the two zeros, texts whose `equals` ignores case, reordered Maps and stored functions.
+  They also used NaNs, Frozen and boxed values, and priorities on both sides of 2^53. The owners and
+  keys included `__proto__`, nested optionals, bytes, trees, Decimals and Durations.
+- Values with a cleanup. Each was closed once, when it was replaced, withdrawn or refused, or when
+  the registry was dropped, and none was closed by a suspension.
+- Eight tasks that share a registry through a port, for 160,000 calls. A menu that was redrawn from
+  the returned keys alone always matched the registry.
+- Values of 1 MB, ten owners on 100,000 keys, and 1,000 owners on each of 1,000 keys with tied,
+  rising and falling priorities. The last takes 11 to 13 s to reload every bundle, and about 5 s for
+  a `suspend_all` of everyone, as README.md's costs imply.
+- `stet release` of the package, and `stet prove deps` in an importer. Both passed.
+
+### A gap for the owner to decide
+1. **A refused bundle's values are lost if they can't be copied.** `core` claims `x`, and `spy`
+   offers `d` and `x`, with values that each hold a handle. The call fails with `:claimed(x, core)`
+   and closes both handles, so `spy` can't offer `d` alone, or try again once `core` has left,
+   without opening them again. A failed `replace` does the same to the new bundle. The registry
+   itself is unchanged, as promised, but README.md doesn't mention the loss.
+
+The first review's four gaps, and the open question in NOTES.md, are still the owner's to decide.

@@ -30,6 +30,8 @@
     suspended or resumed one by one.
 12. If `suspend_all` or `resume_all` fails, nothing has changed, wherever the unknown owner stands
     in the list.
+13. Memory doesn't grow with owners that have left, or with replacements, whichever keys they used.
+    It may follow the most that was registered at one time.
 
 ## Other rules
 - A claim on a key that another owner offers is refused.

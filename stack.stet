@@ -17,6 +17,8 @@ pub data Contender<Owner, Value> {
 // suspended stays in its place.
 pub type Stack<Owner: Key + Owned, Value: Equal + Owned> {
   pub readonly contenders: List<Contender<Owner, Value>>,
+  // The most contenders that `remove` has seen since it last freed the list's spare room.
+  peak: Int = 0,
 }
   claim is_ranked(@contenders)
 
@@ -131,7 +133,16 @@ pub fn Stack.remove(edit self, at: Int) -> Bool {
 
   proof leaves_from(@contenders, at)
   is_change = not @contenders[at].is_suspended and @makes_a_difference(at)
+  @peak = max(@peak, @contenders.size)
   _ = @contenders.remove(at)
+
+  // A list keeps its room as it empties, so a key would go on paying for the largest crowd that it
+  // ever had. Waiting until most have left saves moving the rest at every removal.
+  if @peak > 4 * @contenders.size {
+    @contenders.shrink_to_fit()
+    @peak = @contenders.size
+  }
+
   is_change
 }
 

@@ -14,8 +14,8 @@
    included, is as if only the other owners' accepted changes had been made.
 3. Resuming an owner puts it back where it would be if it had never been suspended.
 4. Nobody shares a key that is claimed as exclusive.
-5. A bundle is accepted whole, or else refused with nothing changed. If it was a replacement, the
-   old bundle still stands.
+5. A bundle is accepted whole, or else refused with nothing in the registry changed. If it was a
+   replacement, the old bundle still stands.
 6. A change reports every key whose visible value changed, and no other.
 7. Every value that is registered on a key is either its winner or listed among its hidden
    contenders.

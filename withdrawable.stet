@@ -105,7 +105,8 @@ pub fn Registry.new() -> Registry<Owner, K, Value> {
 }
 
 // Accepts an owner's whole bundle, or else refuses it and changes nothing. Returns the keys whose
-// visible value changed, in the bundle's order.
+// visible value changed, in the bundle's order. Values that can't be copied are used up even if the
+// call fails.
 pub fn Registry.register(
   edit self,
   take owner: Owner,
@@ -182,6 +183,7 @@ pub fn Registry.register(
 // Swaps a registered owner's whole bundle, or else refuses the new one and changes nothing. The
 // owner keeps its status, and its place among the owners. Returns the keys whose visible value
 // changed: those in the new bundle, in its order, and then the dropped ones, in the old bundle's.
+// Values that can't be copied are used up even if the call fails.
 pub fn Registry.replace(edit self, owner: Owner, take bundle: List<Entry<K, Value>>) -> List<K>
     fails UnknownOwner | Refusal<Owner, K> {
   claim never panics

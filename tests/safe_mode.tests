@@ -82,3 +82,12 @@ test "a key that one owner changes and the next changes back isn't reported" {
   // If it then changes a third time, it stands where it was first met.
   expect menu.suspend_all(["theme", "git", "core"]) == ["icon", "save", "commit"]
 }
+
+test "a key that ends with the value that it began with is left out, whoever shows it" {
+  var menu = Menu.new()
+  _ = menu.register("core", entries(["save"], "disk"))
+  _ = menu.register("git", entries(["save"], "commit") + entries(["log"], "tree"))
+  _ = menu.register("theme", entries(["save"], "disk"))
+  expect menu.suspend_all(["theme", "git"]) == ["log"]
+  expect menu.resume_all(["git", "theme"]) == ["log"]
+}

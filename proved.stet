@@ -393,11 +393,20 @@ fn apply(edit registry: Plugins, change: Change) -> Bool {
 
 pub data Gain { channel: Text, level: F64 }
 
+// Two levels can each equal a third, and yet differ from each other.
+pub type Level { notch: u8 }
+
+Level is Equal {
+  fn equals(self, other: Level) -> Bool { -1 <= Int(@notch) - Int(other.notch) <= 1 }
+}
+
 // A generic function is only proved for the types that it's called with. Floats, and records that
-// hold them, are here because they don't always equal themselves.
+// hold them, are here because they don't always equal themselves, and levels because their `==`
+// isn't transitive.
 pub fn use_texts(owner: Text, entry: Entry<Text, Text>) { make_every_call(owner, entry) }
 pub fn use_floats(owner: Int, entry: Entry<Int, F64>) { make_every_call(owner, entry) }
 pub fn use_records(owner: Text, entry: Entry<Int, Gain>) { make_every_call(owner, entry) }
+pub fn use_levels(owner: Int, entry: Entry<Int, Level>) { make_every_call(owner, entry) }
 
 fn make_every_call<Owner: Key + Copy + Owned, K: Key + Copy + Owned, Value: Equal + Copy + Owned>(
   owner: Owner,

@@ -6,27 +6,42 @@ type Menu = Registry<Text, Text, Int>
 const max_ratio = 2.0
 
 // Twelve owners have 30 keys each, and the sleepers are suspended owners that offer all 360.
-data Shape { sleepers: Size, name_size: Size }
+data Shape { sleepers: Size, name_size: Size, place: Place = :above, role: Role = :winning }
+
+// Where the sleepers rank, against the twelve.
+type Place = above | below | both_sides
+
+// The twelve win their keys, lose them to an active owner, or all compete for the same 30.
+type Role = winning | hidden | competing
 
 fn Shape.name(self, number: Int) -> Text { number.zero_pad(@name_size) }
 
-fn offers(keys: [Text], value: Int) -> List<Entry<Text, Int>> {
-  keys.map(key => Entry { key, value })
+fn offers(keys: [Text], value: Int, priority: Int = 0) -> List<Entry<Text, Int>> {
+  keys.map(key => Entry { key, value, priority })
 }
 
 fn Shape.build(self, owners: [Text]) -> Menu {
   keys = List.filled_by(360, number => "command.{number}")
   var menu = Menu.new()
   for at, owner in owners {
-    _ = menu.register(owner, offers(keys[at * 30..(at + 1) * 30], at))
+    first = if @role == :competing { 0 } else { at * 30 }
+    _ = menu.register(owner, offers(keys[first..first + 30], at))
   }
 
+  if @role == :hidden { _ = menu.register(@name(99), offers(keys, 99)) }
   for number in 100..100 + @sleepers {
-    _ = menu.register(@name(number), offers(keys, number))
+    is_below = @place == :below or (@place == :both_sides and number % 2 == 0)
+    _ = menu.register(@name(number), offers(keys, number, if is_below { -1 } else { 0 }))
     _ = menu.suspend(@name(number))
   }
 
   menu
+}
+
+table changed_count(role: Role) -> Int {
+  :winning   => 360
+  :hidden    => 0
+  :competing => 30
 }
 
 // This and the next return how many keys there were to redraw.
@@ -59,21 +74,32 @@ fn time_ratio(shape: Shape) -> F64 {
     by_loop = switch_in_loops(edit menu, owners)
     best_loop = min(best_loop, Clock.monotonic() - halfway)
     best_call = min(best_call, halfway - started)
-    if by_call != 720 or by_loop != 720 { panic("expected that every key changes, both ways") }
+    if by_call != 2 * changed_count(shape.role) or by_loop != by_call {
+      panic("expected that the keys which the twelve win change, both ways")
+    }
   }
 
   best_call.float_seconds() / best_loop.float_seconds()
 }
 
+fn shapes() -> List<Shape> {
+  var all = List<Shape>()
+  for name_size in [1, 70] {
+    for sleepers in [0, 30, 3_000] { all.push(Shape { sleepers, name_size }) }
+    for place in Place.all {
+      for role in Role.all { all.push(Shape { sleepers: 200, name_size, place, role }) }
+    }
+  }
+
+  all
+}
+
 fn main() -> u8 {
   var code: u8 = 0
-  for sleepers in [0, 30, 3_000] {
-    for name_size in [1, 70] {
-      shape = Shape { sleepers, name_size }
-      ratio = time_ratio(shape)
-      Console.print("{shape}: {ratio.to_fixed(1)} times as long as the loops")
-      if ratio > max_ratio { code = 1 }
-    }
+  for shape in shapes() {
+    ratio = time_ratio(shape)
+    Console.print("{shape}: {ratio.to_fixed(1)} times as long as the loops")
+    if ratio > max_ratio { code = 1 }
   }
 
   code

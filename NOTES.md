@@ -1,11 +1,7 @@
 # Notes
 
 ## Open questions about the spec
-- Should `suspend_all` and `resume_all` return a key that ends up showing the value that it began
-  with? Say `core`, `git` and `theme` offer "disk", "commit" and "disk" for `save`. Suspending
-  `theme` and then `git` by hand returns `save` both times, so the safe mode ticket's joined list
-  has it. But `save` shows "disk" before and after, so rule 6 forbids it. The ticket doesn't mention
-  that rule, so it stands, and such a key is left out. The rest of the list is as the ticket says.
+None.
 
 ## Rules that must always hold
 1. A key shows the value with the highest priority among the owners that aren't suspended, and the
@@ -16,7 +12,8 @@
 4. Nobody shares a key that is claimed as exclusive.
 5. A bundle is accepted whole, or else refused with nothing in the registry changed. If it was a
    replacement, the old bundle still stands.
-6. A change reports every key whose visible value changed, and no other.
+6. A change returns every key whose visible value differs, by `==`, from before the call to after
+   it, and no other. NaNs have their own rule below.
 7. Every value that is registered on a key is either its winner or listed among its hidden
    contenders.
 8. Suspending or resuming an owner never changes the order of two keys that are visible both before
@@ -49,8 +46,12 @@
   is suspended, and those that it drops are freed at once.
 - Suspending a suspended owner, or resuming an active one, succeeds and changes nothing. One resume
   undoes any number of suspensions.
-- A call of `suspend_all` or `resume_all` is one change. Its keys stand where they're first met in
-  the lists that its owners would return one by one, which isn't always their bundles' order.
+- A call of `suspend_all` or `resume_all` is one change, so a key that ends with the value that it
+  began with is left out, as the owner has decided. Its keys stand where they're first met in the
+  lists that its owners would return one by one, which isn't always their bundles' order.
+- A key that changed over such a call, though it's in none of those lists, comes after the others,
+  where it's first met in the listed owners' bundles. Every listed owner's bundle counts for that,
+  even if the owner is hidden or already had the status.
 - An owner that is withdrawn and registers again counts as the latest, and starts out active.
 - A bundle may be empty, and its owner is registered all the same.
 - A priority is any Int, and is 0 if it's left out.

@@ -10,8 +10,8 @@ import ./stack {
   sides_meet_at, with_latest, with_placed, with_suspended, without,
 }
 import ./withdrawable {
-  Entry, Registry, Status, UnknownOwner, keys_in, offer_in, taking_a_turn, with_bundle, with_offer,
-  without_repeats,
+  Entry, Registry, Status, UnknownOwner, changes_are_met, filtering_joined, keys_in, offer_in,
+  taking_a_turn, with_bundle, with_offer, without_repeats,
 }
 
 pub type Plugins = Registry<Text, Text, Text>
@@ -270,6 +270,15 @@ pub fn one_call_matches_the_loop(
 
   looped = switch_one_by_one(start, owners, status)
   proof alike_list_alike(registry, looped.registry)
+
+  // No text can change without some one step changing it.
+  prove every key: Text {
+    if keys.has(key) { looped.keys.has(key) }
+  } by {
+    changes_are_met(start, owners, status, key)
+  }
+
+  proof filtering_joined(looped.keys, start.keys_of_all(owners), key => keys.has(key), _ => false)
   proof filter_same(
     without_repeats(looped.keys),
     key => keys.has(key),

@@ -13,6 +13,9 @@ pub data Contender<Owner, Value> {
   is_suspended: Bool = false,
 }
 
+// The positions in a stack of an old winner and a new one. The stack's size stands for no winner.
+pub data Handover { from: Int, to: Int }
+
 // The strongest contender comes first. One that has left the stack leaves no trace, and one that is
 // suspended stays in its place.
 pub type Stack<Owner: Key + Owned, Value: Equal + Owned> {
@@ -146,36 +149,43 @@ pub fn Stack.remove(edit self, at: Int) -> Bool {
   is_change
 }
 
-// Suspends or resumes the contender at a position. Returns whether the visible value changed.
-pub fn Stack.set_suspended(edit self, at: Int, is_suspended: Bool) -> Bool {
+// Suspends or resumes the contender at a position. Returns none if the winner stays the same.
+pub fn Stack.set_suspended(edit self, at: Int, is_suspended: Bool) -> Handover? {
   require 0 <= at < @contenders.size
 
   spec owner = (old @contenders)[at].owner
 
   claim if places_held(old @contenders, owner) == 1 {
     identical(@contenders, with_suspended(old @contenders, owner, is_suspended))
-      and result == shows_change(old @contenders, @contenders)
   }
 
-  if @contenders[at].is_suspended == is_suspended { return false }
+  claim if result is some(handover) {
+    handover.from == winning_place(old @contenders) and handover.to == winning_place(@contenders)
+  } else {
+    winning_place(@contenders) == winning_place(old @contenders)
+  }
+
+  if @contenders[at].is_suspended == is_suspended { return none }
   @contenders[at].is_suspended = is_suspended
-  @makes_a_difference(at)
+  if @contenders[..at].any(above => not above.is_suspended) { return none }
+  below = @contenders[at + 1..]
+  runner_up = at + 1 + (below.find_where(other => not other.is_suspended) else below.size)
+  if is_suspended {
+    Handover { from: at, to: runner_up }
+  } else {
+    Handover { from: runner_up, to: at }
+  }
 }
 
-// Whether the visible value changed when these owners were switched on or off. Nobody moves for
-// that, so the old winner can still be found, which saves copying its value.
-pub fn Stack.was_changed_by(self, switched: Set<Owner>) -> Bool {
-  claim if has_distinct_owners(@contenders) {
-    result == shows_change(with_switched(@contenders, switched), @contenders)
-  }
+// Whether a handover changes the visible value. Nobody moves when an owner is suspended or resumed,
+// so the old winner can still be found, which saves copying its value.
+pub fn Stack.is_changed_by(self, handover: Handover) -> Bool {
+  claim result == changes_value(@contenders, handover.from, handover.to)
 
-  before = @contenders.find_where(other => other.is_suspended == switched.has(other.owner))
-  after = @contenders.find_where(other => not other.is_suspended)
-  if before is some(was) and after is some(now) {
-    return was != now and @contenders[was].value != @contenders[now].value
-  }
-
-  before != after
+  if handover.from == handover.to { return false }
+  was = @contenders.get(handover.from) else return true
+  now = @contenders.get(handover.to) else return true
+  now.value != was.value
 }
 
 // Whether the key shows one value when the contender at this position takes part, and another or

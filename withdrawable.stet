@@ -12,12 +12,13 @@ must only panic explicitly
 
 import ./roster { Roster }
 import ./stack {
-  Stack, arriving_keeps_order, can_place, has_distinct_owners, is_in_order, is_marked,
-  latest_is_placed, leaving_keeps_marks, leaving_keeps_order, no_change_twice, places_held,
-  placing_adds, shown, shows_change, shows_replacement, single_places_are_distinct,
-  suspending_keeps_order, suspending_one_more, with_all_suspended, with_latest, with_placed,
-  with_suspended, with_switched, withdrawing_keeps_order, without,
+  Stack, arriving_keeps_order, can_place, changes_value, handover_shows_change, has_distinct_owners,
+  is_in_order, is_marked, latest_is_placed, leaving_keeps_marks, leaving_keeps_order,
+  no_change_twice, places_held, placing_adds, shown, shows_change, shows_replacement,
+  single_places_are_distinct, suspending_keeps_order, suspending_one_more, winning_place,
+  with_all_suspended, with_latest, with_placed, with_suspended, withdrawing_keeps_order, without,
 }
+import ./trail { Trail }
 
 // One owner's value for a key.
 pub type Contender<Owner, Value> = stack.Contender<Owner, Value>
@@ -57,6 +58,10 @@ pub type Status = active | suspended
 
 // What the registry remembers of an accepted bundle. Its values are in the stacks.
 type Registration<K> { keys: List<K>, status: Status }
+
+// Each trail is filed under its key's position among the stacks, which saves copying the key. No
+// position changes while owners are suspended or resumed.
+type Trails = Map<Int, Trail>
 
 pub type Registry<Owner: Key + Copy + Owned, K: Key + Copy + Owned, Value: Equal + Owned> {
   stacks: Map<K, Stack<Owner, Value>>,
@@ -311,6 +316,7 @@ pub fn Registry.resume(edit self, owner: Owner) -> List<K> fails UnknownOwner {
 
 // Suspends each of these owners in turn, or else fails and changes nothing. Returns the keys whose
 // visible value changed, each where it's first met in the lists that `suspend` would have returned.
+// Any that only changed over several steps come last, as they're first met in the owners' bundles.
 // A key that ends up with the value that it began with hasn't changed.
 pub fn Registry.suspend_all(edit self, owners: [Owner]) -> List<K> fails UnknownOwner {
   claim never panics
@@ -323,6 +329,7 @@ pub fn Registry.suspend_all(edit self, owners: [Owner]) -> List<K> fails Unknown
 
 // Resumes each of these owners in turn, or else fails and changes nothing. Returns the keys whose
 // visible value changed, each where it's first met in the lists that `resume` would have returned.
+// Any that only changed over several steps come last, as they're first met in the owners' bundles.
 // A key that ends up with the value that it began with hasn't changed.
 pub fn Registry.resume_all(edit self, owners: [Owner]) -> List<K> fails UnknownOwner {
   claim never panics
@@ -477,32 +484,23 @@ fn Registry.set_status(edit self, owner: Owner, status: Status) -> List<K> fails
     invariant lists_changes_in(changed, old @stacks, @stacks)
     invariant has_no_empty_stack(@stacks)
     invariant has_no_repeats(changed) and keeps_order(changed, registration.keys[..at])
-    invariant every other: K {
-      identical(
-        ranking_in(@stacks, other),
-        if registration.keys[..at].has(other) {
-          with_suspended((old self).ranking(other), owner, status == :suspended)
-        } else {
-          (old self).ranking(other)
-        },
-      )
-    }
+    invariant has_switched(old @stacks, @stacks, owner, status, registration.keys[..at])
 
     proof occurs_once(registration.keys, at)
     proof order_extends(changed, registration.keys[..at], key)
     prove places_held(ranking_in(@stacks, key), owner) == 1
     prove identical(ranking_in(@stacks, key), (old self).ranking(key))
+    proof owners_are_distinct(old self, key)
     spec before = @stacks
     edit stack = @stacks.get(key) else panic("each key in an accepted bundle has a stack")
     place = stack.position(owner) else panic("an owner is in the stack of each key in its bundle")
-    if stack.set_suspended(place, status == :suspended) { changed.push(key) }
+    handover = stack.set_suspended(place, status == :suspended)
+    proof handover_shows_change((old self).ranking(key), stack.contenders)
+    if handover is some(made) and stack.is_changed_by(made) { changed.push(key) }
     prove differ_only_at(before, @stacks, key)
   }
 
-  prove every key: K { is_in_order(@roster.order(), ranking_in(@stacks, key)) } by {
-    suspending_keeps_order(@roster.order(), (old self).ranking(key), owner, status == :suspended)
-  }
-
+  proof switching_keeps_claims(old self, @stacks, owner, status)
   changed
 }
 
@@ -513,52 +511,100 @@ fn Registry.set_statuses(edit self, owners: [Owner], status: Status) -> List<K> 
   claim if succeeds { lists_switches(result, owners, status, old self, self) }
 
   // Every owner is looked up before any is changed, so that a failure changes nothing.
-  var switched = Set<Owner>()
-  for done, owner in owners {
-    invariant @are_switched(owners[..done], status, switched)
+  if owners.any(owner => @status(owner) is none) { fail UnknownOwner {} }
 
-    was = @status(owner) else fail UnknownOwner {}
-    if was != status { switched.add(owner) }
-  }
-
-  var met = Set<K>()
+  var trails = Trails(), met = List<K>()
   for done, owner in owners {
     invariant @differs_only_in_statuses(old self, owners[..done], status)
-    invariant identical(
-      members(met),
-      without_repeats((old self).changes_in_turn(owners[..done], status)),
-    )
+    invariant identical(met, without_repeats((old self).changes_in_turn(owners[..done], status)))
+    invariant are_trails(@stacks, trails, met) and @began_as(old self, trails)
 
     spec before = self
-    keys = @set_status(owner, status)
+    spec keys = @changes_by(owner, status)
+    proof meeting_more((old self).changes_in_turn(owners[..done], status), keys)
+    @take_turn(owner, status, edit trails, edit met)
+    proof changes_are_listed(before, self, owner, status)
     proof taking_a_turn(old self, before, self, owners, done, status, keys)
-    spec earlier = (old self).changes_in_turn(owners[..done], status)
-    proof meeting_more(earlier, keys)
-    add_keys(edit met, keys)
   }
 
-  proof turns_add_up(old self, self, owners, status, switched, members(met))
-  @still_changed(met, switched)
+  // A key that one turn changed may have been changed back by a later one.
+  proof turns_add_up(old self, self, owners, status, trails, met)
+  var changed = met.into_filtered(key => has_changed(@stacks, trails, key))
+  if trails.any((_, trail) => trail.has_drifted()) { changed.append(@drifted_keys(owners, trails)) }
+  changed
 }
 
-// Leaves out any key that one of the switched owners changed, and a later one changed back.
-fn Registry.still_changed(self, take keys: Set<K>, switched: Set<Owner>) -> List<K> {
-  proved require every key in members(keys) { @ranking(key).size > 0 }
+// Gives one of several owners a status, and adds the keys that it's the first to change to `met`.
+fn Registry.take_turn(
+  edit self,
+  owner: Owner,
+  status: Status,
+  edit trails: Trails,
+  edit met: List<K>,
+) fails UnknownOwner {
+  proved require are_trails(@stacks, trails, met)
 
   claim never panics
-  claim identical(result, members(old keys).filter(key => @shows_switch(key, switched)))
-
-  prove every key: K { has_distinct_owners(@ranking(key)) } by { owners_are_distinct(self, key) }
-  var changed = List<K>()
-  spec all = members(keys)
-  for at, key in take keys.into_list() {
-    invariant identical(changed, all[..at].filter(done => @shows_switch(done, switched)))
-
-    stack = @stacks.get(key) else panic("each key in an accepted bundle has a stack")
-    if stack.was_changed_by(switched) { changed.push(key) }
+  claim fails == ((old self).status(owner) is none)
+  claim if succeeds { @differs_only_in_status(old self, owner, status) }
+  claim @has_new_keys(old self, owner, (old self).keys_of(owner))
+  claim identical(@owner_order(), (old self).owner_order())
+  claim are_trails(@stacks, trails, met)
+  claim have_same_starts(old @stacks, old trails, @stacks, trails)
+  claim if succeeds {
+    identical(met, with_keys(old met, (old self).changes_by(owner, status)))
   }
 
-  changed
+  edit registration = @registrations.get(owner) else fail UnknownOwner {}
+  registration.status = status
+  for at, key in registration.keys {
+    invariant has_no_empty_stack(@stacks)
+    invariant has_switched(old @stacks, @stacks, owner, status, registration.keys[..at])
+    invariant are_trails(@stacks, trails, met)
+    invariant have_same_starts(old @stacks, old trails, @stacks, trails)
+    invariant identical(
+      met,
+      with_keys(old met, (old self).changes_among(registration.keys[..at], owner, status)),
+    )
+
+    proof occurs_once(registration.keys, at)
+    prove identical(ranking_in(@stacks, key), (old self).ranking(key))
+    prove places_held(ranking_in(@stacks, key), owner) == 1
+    proof owners_are_distinct(old self, key)
+    proof changing_next(old self, old met, registration.keys, at, owner, status)
+    switch_entry(edit @stacks, owner, status, key, edit trails, edit met)
+  }
+
+  proof switching_keeps_claims(old self, @stacks, owner, status)
+}
+
+// Returns the keys that changed though no one turn changed them, each where it's first met in these
+// owners' bundles.
+fn Registry.drifted_keys(self, owners: [Owner], trails: Trails) -> List<K> {
+  proved require every owner in owners { @status(owner) is not none }
+
+  claim never panics
+  claim identical(result, without_repeats(@drifted_among(@keys_of_all(owners), trails)))
+
+  var drifted = Set<K>()
+  for done, owner in owners {
+    invariant identical(
+      members(drifted),
+      without_repeats(@drifted_among(@keys_of_all(owners[..done]), trails)),
+    )
+
+    registration = @registrations.get(owner) else panic("each listed owner is registered")
+    keys = registration.keys.filter(key => has_drifted(@stacks, trails, key))
+    proof filter_join(
+      @keys_of_all(owners[..done]),
+      @keys_of(owner),
+      key => has_drifted(@stacks, trails, key),
+    )
+    proof meeting_more(@drifted_among(@keys_of_all(owners[..done]), trails), keys)
+    add_keys(edit drifted, keys)
+  }
+
+  drifted.into_list()
 }
 
 // Returns the first reason to refuse one of a bundle's entries, if there is one. Whatever the owner
@@ -673,6 +719,62 @@ fn remove_entries<Owner: Key + Owned, K: Key + Copy + Owned, Value: Equal + Owne
   }
 
   changed
+}
+
+// Suspends or resumes an owner's contender for one key, and follows the key if it changes hands.
+fn switch_entry<Owner: Key + Owned, K: Key + Copy + Owned, Value: Equal + Owned>(
+  edit stacks: Map<K, Stack<Owner, Value>>,
+  owner: Owner,
+  status: Status,
+  key: K,
+  edit trails: Trails,
+  edit met: List<K>,
+) {
+  proved require places_held(ranking_in(stacks, key), owner) == 1
+  proved require has_distinct_owners(ranking_in(stacks, key))
+  proved require are_trails(stacks, trails, met)
+
+  spec before = ranking_in(old stacks, key)
+  spec after = with_suspended(before, owner, status == :suspended)
+
+  claim never panics
+  claim stacks.has(key) and identical(ranking_in(stacks, key), after)
+  claim differ_only_at(old stacks, stacks, key)
+  claim are_trails(stacks, trails, met)
+  claim have_same_starts(old stacks, old trails, stacks, trails)
+  claim identical(
+    met,
+    if shows_change(before, after) and not (old met).has(key) { old met + [key] } else { old met },
+  )
+
+  proof handover_shows_change(before, after)
+  slot = stacks.position(key) else panic("each key in an accepted bundle has a stack")
+  edit stack = stacks.value_at(slot)
+  place = stack.position(owner) else panic("an owner is in the stack of each key in its bundle")
+  if stack.set_suspended(place, status == :suspended) is some(handover) {
+    edit trail = trails.get_or_insert(slot, Trail { first_winner: handover.from })
+    if trail.follow(stack, handover) { met.push(key) }
+  }
+
+  prove every other: K { stacks.position(other) == (old stacks).position(other) }
+  prove every other: K {
+    if other != key {
+      trail_of(stacks, trails, other) == trail_of(old stacks, old trails, other)
+    }
+  }
+}
+
+// Returns none if the key hasn't changed hands.
+fn trail_of<K: Key, V>(stacks: Map<K, V>, trails: Trails, key: K) -> Trail? {
+  trails.get(try stacks.position(key))
+}
+
+fn has_changed<K: Key, V>(stacks: Map<K, V>, trails: Trails, key: K) -> Bool {
+  trail_of(stacks, trails, key) is some(trail) and trail.is_changed
+}
+
+fn has_drifted<K: Key, V>(stacks: Map<K, V>, trails: Trails, key: K) -> Bool {
+  trail_of(stacks, trails, key) is some(trail) and trail.has_drifted()
 }
 
 // Adds the keys that a set lacks, in their order.

@@ -42,8 +42,8 @@ internal proof fn taking_a_turn<Owner: Key + Copy + Owned, K: Key + Copy + Owned
   )
 }
 
-// A key that has changed in the end was changed in some owner's turn, and so somebody offers it.
-proof fn changes_are_met<Owner: Key + Copy + Owned, K: Key + Copy + Owned, Value: Equal + Owned>(
+// If `==` is transitive, a key that has changed in the end was changed in some owner's turn.
+internal proof fn changes_are_met<Owner: Key + Copy + Owned, K: Key + Copy + Owned, Value: Equal + Owned>(
   start: Registry<Owner, K, Value>,
   owners: [Owner],
   status: Status,
@@ -52,7 +52,6 @@ proof fn changes_are_met<Owner: Key + Copy + Owned, K: Key + Copy + Owned, Value
   spec is_met = start.changes_in_turn(owners, status).has(key)
 
   claim if shows_change(start.ranking(key), start.ranking_when(owners, status, key)) { is_met }
-  claim if is_met { start.ranking(key).size > 0 }
 
   last = owners.last() else {
     prove identical(start.ranking_when(owners, status, key), start.ranking(key))
@@ -82,72 +81,205 @@ proof fn owners_are_distinct<Owner: Key + Copy + Owned, K: Key + Copy + Owned, V
   single_places_are_distinct(registry.ranking(key))
 }
 
-// Switching the same owners back gives the ranking from before.
-proof fn switching_back<Owner: Key + Copy + Owned, K: Key + Copy + Owned, Value: Equal + Owned>(
-  start: Registry<Owner, K, Value>,
-  owners: [Owner],
+// Giving an owner's contenders a status keeps the registry's claims.
+proof fn switching_keeps_claims<Owner: Key + Copy + Owned, K: Key + Copy + Owned, Value: Equal + Owned>(
+  before: Registry<Owner, K, Value>,
+  after: Map<K, Stack<Owner, Value>>,
+  owner: Owner,
   status: Status,
-  switched: Set<Owner>,
-  key: K,
 ) {
-  require start.are_switched(owners, status, switched)
+  require has_switched(before.stacks, after, owner, status, before.keys_of(owner))
 
-  claim identical(
-    with_switched(start.ranking_when(owners, status, key), switched),
-    start.ranking(key),
+  claim every key: K {
+    identical(
+      ranking_in(after, key),
+      with_suspended(before.ranking(key), owner, status == :suspended),
+    )
+      and is_in_order(before.owner_order(), ranking_in(after, key))
+      and respects_claims(ranking_in(after, key))
+  } by {
+    switching_one_key(before, owner, status, key, owner)
+  }
+
+  claim every other: Owner {
+    every key: K {
+      places_held(ranking_in(after, key), other) == before.keys_of(other).count_of(key)
+        and is_marked(
+          ranking_in(after, key),
+          other,
+          if other == owner { status == :suspended } else { before.status(other) == :suspended },
+        )
+    }
+  } by {
+    switching_one_key(before, owner, status, key, other)
+  }
+}
+
+proof fn switching_one_key<Owner: Key + Copy + Owned, K: Key + Copy + Owned, Value: Equal + Owned>(
+  before: Registry<Owner, K, Value>,
+  owner: Owner,
+  status: Status,
+  key: K,
+  other: Owner,
+) {
+  spec ranking = with_suspended(before.ranking(key), owner, status == :suspended)
+
+  claim if not before.keys_of(owner).has(key) { identical(ranking, before.ranking(key)) }
+  claim is_in_order(before.owner_order(), ranking) and respects_claims(ranking)
+  claim places_held(ranking, other) == before.keys_of(other).count_of(key)
+  claim is_marked(
+    ranking,
+    other,
+    if other == owner { status == :suspended } else { before.status(other) == :suspended },
   )
 
-  prove every contender in start.ranking(key) {
-    contender.is_suspended == (start.status(contender.owner) == :suspended)
+  prove places_held(before.ranking(key), owner) == before.keys_of(owner).count_of(key)
+  prove is_marked(before.ranking(key), other, before.status(other) == :suspended)
+  prove respects_claims(before.ranking(key))
+  suspending_keeps_order(before.owner_order(), before.ranking(key), owner, status == :suspended)
+}
+
+proof fn changing_next<Owner: Key + Copy + Owned, K: Key + Copy + Owned, Value: Equal + Owned>(
+  registry: Registry<Owner, K, Value>,
+  met: [K],
+  keys: [K],
+  at: Int,
+  owner: Owner,
+  status: Status,
+) {
+  require 0 <= at < keys.size
+
+  spec so_far = with_keys(met, registry.changes_among(keys[..at], owner, status))
+  spec ranking = registry.ranking(keys[at])
+  spec is_change = shows_change(ranking, with_suspended(ranking, owner, status == :suspended))
+
+  claim identical(
+    with_keys(met, registry.changes_among(keys[..at + 1], owner, status)),
+    if is_change and not so_far.has(keys[at]) { so_far + [keys[at]] } else { so_far },
+  )
+}
+
+// The keys that an owner's turn changes are those that `suspend` or `resume` would return.
+proof fn changes_are_listed<Owner: Key + Copy + Owned, K: Key + Copy + Owned, Value: Equal + Owned>(
+  before: Registry<Owner, K, Value>,
+  after: Registry<Owner, K, Value>,
+  owner: Owner,
+  status: Status,
+) {
+  require after.differs_only_in_status(before, owner, status)
+
+  claim lists_changes(before.changes_by(owner, status), before.keys_of(owner), before, after)
+
+  filtering_keeps_order(before.keys_of(owner), key => {
+    shows_change(
+      before.ranking(key),
+      with_suspended(before.ranking(key), owner, status == :suspended),
+    )
+  })
+
+  prove every key: K {
+    if not before.keys_of(owner).has(key) { identical(after.ranking(key), before.ranking(key)) }
+  } by {
+    switching_one_key(before, owner, status, key, owner)
   }
 }
 
-// Whether these owners are all registered, and the set has those of them that lack this status.
-spec fn Registry.are_switched(self, owners: [Owner], status: Status, switched: Set<Owner>) -> Bool {
-  (every owner in owners { @status(owner) is not none }) and every owner: Owner {
-    switched.has(owner) == (owners.has(owner) and @status(owner) != status)
+// A key's trail says whether it has changed, and if it has, one of the owners offers it.
+proof fn trail_tells_change<Owner: Key + Copy + Owned, K: Key + Copy + Owned, Value: Equal + Owned>(
+  start: Registry<Owner, K, Value>,
+  after: Registry<Owner, K, Value>,
+  owners: [Owner],
+  status: Status,
+  trails: Trails,
+  met: [K],
+  key: K,
+) {
+  require after.differs_only_in_statuses(start, owners, status)
+  require are_trails(after.stacks, trails, met) and after.began_as(start, trails)
+
+  spec is_changed = shows_change(start.ranking(key), after.ranking(key))
+
+  claim has_changed(after.stacks, trails, key) == is_changed
+  claim has_drifted(after.stacks, trails, key) == (is_changed and not met.has(key))
+  claim if is_changed { start.keys_of_all(owners).has(key) }
+
+  owners_are_distinct(start, key)
+  handover_shows_change(start.ranking(key), after.ranking(key))
+  if start.ranking(key).first_where(contender => owners.has(contender.owner)) is some(listed) {
+    prove places_held(start.ranking(key), listed.owner) > 0
+    prove start.keys_of(listed.owner).has(key)
+    prove start.keys_of_all(owners).has(key)
+  } else {
+    prove identical(after.ranking(key), start.ranking(key))
   }
 }
 
-spec fn Registry.shows_switch(self, key: K, switched: Set<Owner>) -> Bool {
-  shows_change(with_switched(@ranking(key), switched), @ranking(key))
-}
-
-// Of the keys that were met, those that differ with the owners switched back are just the changes.
+// The keys that were met and are still changed, and then those that drifted, are just the changes.
 proof fn turns_add_up<Owner: Key + Copy + Owned, K: Key + Copy + Owned, Value: Equal + Owned>(
   start: Registry<Owner, K, Value>,
   after: Registry<Owner, K, Value>,
   owners: [Owner],
   status: Status,
-  switched: Set<Owner>,
+  trails: Trails,
   met: [K],
 ) {
-  require start.are_switched(owners, status, switched)
   require after.differs_only_in_statuses(start, owners, status)
+  require are_trails(after.stacks, trails, met) and after.began_as(start, trails)
   require identical(met, without_repeats(start.changes_in_turn(owners, status)))
 
-  spec changed = met.filter(key => after.shows_switch(key, switched))
+  spec kept = met.filter(key => has_changed(after.stacks, trails, key))
+  spec drifted = without_repeats(after.drifted_among(after.keys_of_all(owners), trails))
 
-  claim every key in met { after.ranking(key).size > 0 } by {
-    changes_are_met(start, owners, status, key)
-  }
+  claim lists_switches(kept + drifted, owners, status, start, after)
+  claim if every _, trail in trails { not trail.has_drifted() } { drifted.size == 0 }
 
-  claim lists_switches(changed, owners, status, start, after)
-
+  spec turns = start.changes_in_turn(owners, status)
+  spec offered = start.keys_of_all(owners)
+  prove identical(after.keys_of_all(owners), offered)
   prove every key: K {
-    after.shows_switch(key, switched) == shows_change(start.ranking(key), after.ranking(key))
+    has_changed(after.stacks, trails, key) == shows_change(start.ranking(key), after.ranking(key))
+      and has_drifted(after.stacks, trails, key)
+        == (has_changed(after.stacks, trails, key) and not turns.has(key))
+      and if has_changed(after.stacks, trails, key) { offered.has(key) }
   } by {
-    switching_back(start, owners, status, switched, key)
+    trail_tells_change(start, after, owners, status, trails, met, key)
   }
 
-  prove every key: K {
-    if shows_change(start.ranking(key), after.ranking(key)) { met.has(key) }
-  } by {
-    changes_are_met(start, owners, status, key)
-  }
+  filtering_joined(
+    turns,
+    offered,
+    key => has_changed(after.stacks, trails, key),
+    key => has_drifted(after.stacks, trails, key),
+  )
+  first_met_once(turns + offered)
+  filtering_keeps_order(
+    without_repeats(turns + offered),
+    key => has_changed(after.stacks, trails, key),
+  )
+}
 
-  first_met_once(start.changes_in_turn(owners, status))
-  filtering_keeps_order(met, key => after.shows_switch(key, switched))
+// Of the keys that pass a test, those in the first list come before those only in the second.
+internal proof fn filtering_joined<K: Equal>(
+  first: [K],
+  second: [K],
+  is_kept: fn(K) -> Bool,
+  is_added: fn(K) -> Bool,
+) {
+  require every key: K { is_added(key) == (is_kept(key) and not first.has(key)) }
+
+  claim identical(
+    without_repeats(first + second).filter(is_kept),
+    without_repeats(first).filter(is_kept) + without_repeats(second.filter(is_added)),
+  )
+
+  if second.last() is some(last) {
+    earlier = second[..second.size - 1]
+    filtering_joined(first, earlier, is_kept, is_added)
+    meeting_next(first, second, second.size - 1)
+    prove identical(second, earlier + [last])
+    filter_join(earlier, [last], is_added)
+    filter_join(without_repeats(first + earlier), [last], is_kept)
+  }
 }
 
 // Each key that hasn't been met yet goes at the end.

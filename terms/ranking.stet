@@ -162,14 +162,32 @@ pub spec fn with_all_suspended<Owner: Equal, Value>(
   })
 }
 
-// These owners are suspended if they were active, and active if they were suspended.
-pub spec fn with_switched<Owner: Key, Value>(
+// The position of the first contender that isn't suspended, or else the ranking's size.
+pub spec fn winning_place<Owner, Value>(ranking: [Contender<Owner, Value>]) -> Int {
+  ranking.find_where(contender => not contender.is_suspended) else ranking.size
+}
+
+// Whether the visible value changes if the winning place moves from one position to another.
+pub spec fn changes_value<Owner, Value: Equal>(
   ranking: [Contender<Owner, Value>],
-  switched: Set<Owner>,
-) -> [Contender<Owner, Value>] {
-  ranking.map(contender => {
-    Contender { ..contender, is_suspended: contender.is_suspended != switched.has(contender.owner) }
-  })
+  from: Int,
+  to: Int,
+) -> Bool {
+  if 0 <= from < ranking.size and 0 <= to < ranking.size {
+    from != to and ranking[to].value != ranking[from].value
+  } else {
+    from != to
+  }
+}
+
+// Whether two rankings have the same owners and values in the same places.
+pub spec fn have_same_offers<Owner: Equal, Value>(
+  a: [Contender<Owner, Value>],
+  b: [Contender<Owner, Value>],
+) -> Bool {
+  a.size == b.size and every i in 0..a.size {
+    a[i].owner == b[i].owner and identical(a[i].value, b[i].value)
+  }
 }
 
 // Whether an owner's contenders are all suspended, or all active.
@@ -272,7 +290,19 @@ pub proof fn single_places_are_distinct<Owner: Equal, Value>(ranking: [Contender
   }
 }
 
-// If neither of two steps changes the visible value, then nor do both together.
+// If nobody has moved, the winners' positions tell whether the visible value has changed.
+pub proof fn handover_shows_change<Owner: Equal, Value: Equal>(
+  before: [Contender<Owner, Value>],
+  after: [Contender<Owner, Value>],
+) {
+  require has_distinct_owners(before) and have_same_offers(before, after)
+
+  claim shows_change(before, after)
+    == changes_value(after, winning_place(before), winning_place(after))
+}
+
+// If neither of two steps changes the visible value, then nor do both together. This only holds if
+// `==` is transitive.
 pub proof fn no_change_twice<Owner: Equal, Value: Equal>(
   ranking: [Contender<Owner, Value>],
   earlier: [Owner],

@@ -39,7 +39,7 @@ pub spec fn Registry.changes_in_turn(self, owners: [Owner], status: Status) -> [
 }
 
 // Whether a list has exactly the keys whose visible value differs between two registries, each
-// once, and where it's first met as the owners take their turns.
+// once, and where it's first met as the owners take their turns, or failing that in their bundles.
 pub spec fn lists_switches<Owner: Key + Copy + Owned, K: Key + Copy + Owned, Value: Equal + Owned>(
   changed: [K],
   owners: [Owner],
@@ -47,5 +47,89 @@ pub spec fn lists_switches<Owner: Key + Copy + Owned, K: Key + Copy + Owned, Val
   before: Registry<Owner, K, Value>,
   after: Registry<Owner, K, Value>,
 ) -> Bool {
-  lists_changes(changed, without_repeats(before.changes_in_turn(owners, status)), before, after)
+  order = without_repeats(before.changes_in_turn(owners, status) + before.keys_of_all(owners))
+  lists_changes(changed, order, before, after)
+}
+
+// Whether an owner has a status in the stacks of these keys, and the others are as they were.
+spec fn has_switched<Owner: Key + Owned, K: Key, Value: Equal + Owned>(
+  before: Map<K, Stack<Owner, Value>>,
+  after: Map<K, Stack<Owner, Value>>,
+  owner: Owner,
+  status: Status,
+  keys: [K],
+) -> Bool {
+  every key: K {
+    identical(
+      ranking_in(after, key),
+      if keys.has(key) {
+        with_suspended(ranking_in(before, key), owner, status == :suspended)
+      } else {
+        ranking_in(before, key)
+      },
+    )
+  }
+}
+
+// The keys that would change if an owner were given this status, in its bundle's order.
+spec fn Registry.changes_by(self, owner: Owner, status: Status) -> [K] {
+  @changes_among(@keys_of(owner), owner, status)
+}
+
+spec fn Registry.changes_among(self, keys: [K], owner: Owner, status: Status) -> [K] {
+  keys.filter(key => {
+    shows_change(@ranking(key), with_suspended(@ranking(key), owner, status == :suspended))
+  })
+}
+
+spec fn Registry.drifted_among(self, keys: [K], trails: Trails) -> [K] {
+  keys.filter(key => has_drifted(@stacks, trails, key))
+}
+
+// Whether each trail is up to date, and says truly whether its key has been met.
+spec fn are_trails<Owner: Key + Owned, K: Key, Value: Equal + Owned>(
+  stacks: Map<K, Stack<Owner, Value>>,
+  trails: Trails,
+  met: [K],
+) -> Bool {
+  every key: K {
+    if trail_of(stacks, trails, key) is some(trail) {
+      trail.is_met == met.has(key)
+        and trail.is_changed == changes_value(
+          ranking_in(stacks, key),
+          trail.first_winner,
+          winning_place(ranking_in(stacks, key)),
+        )
+    } else {
+      not met.has(key)
+    }
+  }
+}
+
+// Where a key's winner was when the trails began.
+spec fn start_of<Owner: Key + Owned, K: Key, Value: Equal + Owned>(
+  stacks: Map<K, Stack<Owner, Value>>,
+  trails: Trails,
+  key: K,
+) -> Int {
+  trail = trail_of(stacks, trails, key) else return winning_place(ranking_in(stacks, key))
+  trail.first_winner
+}
+
+spec fn have_same_starts<Owner: Key + Owned, K: Key, Value: Equal + Owned>(
+  old_stacks: Map<K, Stack<Owner, Value>>,
+  old_trails: Trails,
+  stacks: Map<K, Stack<Owner, Value>>,
+  trails: Trails,
+) -> Bool {
+  every key: K {
+    start_of(stacks, trails, key) == start_of(old_stacks, old_trails, key)
+  }
+}
+
+// Whether the trails lead back to the winners of an earlier registry.
+spec fn Registry.began_as(self, start: Registry<Owner, K, Value>, trails: Trails) -> Bool {
+  every key: K {
+    start_of(@stacks, trails, key) == winning_place(start.ranking(key))
+  }
 }

@@ -9,8 +9,7 @@ cd "$program"
 
 stet new . tool empty
 stet add "$package" plugins/withdrawable
-sed 's|^import withdrawable|import plugins/withdrawable|' "$package/test/programs/visitors.stet" \
-  > src/main.stet
+sed 's|^import withdrawable|import plugins/withdrawable|' "$package/bench/visitors.stet" > src/main.stet
 stet check --fix
 stet release
 

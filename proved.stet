@@ -417,6 +417,12 @@ pub fn use_floats(owner: Int, entry: Entry<Int, F64>) { make_every_call(owner, e
 pub fn use_records(owner: Text, entry: Entry<Int, Gain>) { make_every_call(owner, entry) }
 pub fn use_levels(owner: Int, entry: Entry<Int, Level>) { make_every_call(owner, entry) }
 
+pub type Plugin = core | git | theme
+
+// A program that says `must not panic` proves the claims again for its own types. The search is
+// longest for types that have few values, so this keeps the proofs short enough for those.
+pub fn use_small_types(owner: Plugin, entry: Entry<u8, Text>) { make_every_call(owner, entry) }
+
 fn make_every_call<Owner: Key + Copy + Owned, K: Key + Copy + Owned, Value: Equal + Copy + Owned>(
   owner: Owner,
   entry: Entry<K, Value>,

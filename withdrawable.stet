@@ -259,31 +259,7 @@ pub fn Registry.withdraw(edit self, owner: Owner) -> List<K> fails UnknownOwner 
   @roster.remove(owner)
   changed = remove_entries(edit @stacks, owner, registration.keys)
 
-  prove every key: K {
-    identical(ranking_in(@stacks, key), without((old self).ranking(key), owner))
-  }
-
-  prove every key: K { is_in_order(@roster.order(), ranking_in(@stacks, key)) } by {
-    withdrawing_keeps_order((old self).owner_order(), (old self).ranking(key), owner)
-  }
-
-  prove every other: Owner {
-    every key: K {
-      is_marked(
-        ranking_in(@stacks, key),
-        other,
-        other != owner and (old self).status(other) == :suspended,
-      )
-    }
-  } by {
-    leaving_keeps_marks(
-      (old self).ranking(key),
-      owner,
-      other,
-      (old self).status(other) == :suspended,
-    )
-  }
-
+  proof withdrawing_keeps_claims(old self, @stacks, owner)
   changed
 }
 
@@ -400,6 +376,7 @@ pub fn Registry.winner(self, key: K) -> read Contender<Owner, Value>? {
 
   claim if result is some(winner) { @status(winner.owner) == :active }
 
+  proof marks_follow_statuses(self, key)
   (try @stacks.get(key)).winner()
 }
 
@@ -581,7 +558,7 @@ fn Registry.take_turn(
 // Returns the keys that changed though no one turn changed them, each where it's first met in these
 // owners' bundles.
 fn Registry.drifted_keys(self, owners: [Owner], trails: Trails) -> List<K> {
-  proved require every owner in owners { @status(owner) is not none }
+  proved require every owner in owners { @registrations.has(owner) }
 
   claim never panics
   claim identical(result, without_repeats(@drifted_among(@keys_of_all(owners), trails)))
@@ -619,6 +596,9 @@ fn Registry.refusal(self, owner: Owner, bundle: [Entry<K, Value>]) -> Refusal<Ow
   for at, entry in bundle {
     invariant every key: K { seen.has(key) == bundle[..at].any(done => done.key == key) }
     invariant @fits(owner, bundle[..at])
+
+    // An importer that says `must not panic` needs this step if its keys are u8.
+    prove seen.has(entry.key) == bundle[..at].any(done => done.key == entry.key)
 
     // Both entries would be equally recent, so a tie between them would have no winner.
     if not seen.add(entry.key) { return :repeated_key(entry.key) }
@@ -756,10 +736,13 @@ fn switch_entry<Owner: Key + Owned, K: Key + Copy + Owned, Value: Equal + Owned>
     if trail.follow(stack, handover) { met.push(key) }
   }
 
-  prove every other: K { stacks.position(other) == (old stacks).position(other) }
+  prove every other: K {
+    map_index(stacks.entry_list(), other) == map_index((old stacks).entry_list(), other)
+  }
+
   prove every other: K {
     if other != key {
-      trail_of(stacks, trails, other) == trail_of(old stacks, old trails, other)
+      trail_in(stacks, trails, other) == trail_in(old stacks, old trails, other)
     }
   }
 }

@@ -1,4 +1,6 @@
-// The lemmas that show a registry's claims still hold once it has taken in a bundle.
+// The lemmas that show a registry's claims still hold once it has taken in a bundle, or let one go.
+// An importer that says `must not panic` proves them again for its own types. A search over every
+// key and owner at once gives up on some types, so the work is done for one key and one owner.
 part of withdrawable
 
 proof fn registering_keeps_order<Owner: Equal, K: Equal, Value>(
@@ -34,6 +36,29 @@ proof fn registering_keeps_marks<Owner: Key + Copy + Owned, K: Key + Copy + Owne
     every key: K {
       is_marked(ranking_in(after, key), other, before.status(other) == :suspended)
     }
+  } by {
+    registering_one_key(before, owner, bundle, key, other)
+  }
+}
+
+proof fn registering_one_key<Owner: Key + Copy + Owned, K: Key + Copy + Owned, Value: Equal + Owned>(
+  before: Registry<Owner, K, Value>,
+  owner: Owner,
+  bundle: [Entry<K, Value>],
+  key: K,
+  other: Owner,
+) {
+  require before.status(owner) is none
+
+  spec ranking = with_bundle(before.ranking(key), key, owner, bundle)
+
+  claim is_marked(ranking, other, before.status(other) == :suspended)
+
+  prove is_marked(before.ranking(key), other, before.status(other) == :suspended)
+  if before.status(other) == :suspended {
+    prove is_marked(ranking, other, true)
+  } else {
+    prove is_marked(ranking, other, false)
   }
 }
 
@@ -204,5 +229,71 @@ proof fn replacing_one_key<Owner: Key + Copy + Owned, K: Key + Copy + Owned, Val
     placing_adds(before.rivals(owner, key), placed, before.owner_order())
   } else {
     prove keys_in(bundle).count_of(key) == 0
+  }
+}
+
+proof fn withdrawing_keeps_claims<Owner: Key + Copy + Owned, K: Key + Copy + Owned, Value: Equal + Owned>(
+  before: Registry<Owner, K, Value>,
+  after: Map<K, Stack<Owner, Value>>,
+  owner: Owner,
+) {
+  require has_left(before.stacks, after, owner, before.keys_of(owner))
+
+  claim every key: K {
+    identical(ranking_in(after, key), without(before.ranking(key), owner))
+      and is_in_order(before.owner_order().filter(other => other != owner), ranking_in(after, key))
+      and respects_claims(ranking_in(after, key))
+  } by {
+    withdrawing_one_key(before, owner, key, owner)
+  }
+
+  claim every other: Owner {
+    every key: K {
+      places_held(ranking_in(after, key), other)
+          == (if other == owner { 0 } else { before.keys_of(other).count_of(key) })
+        and is_marked(
+          ranking_in(after, key),
+          other,
+          other != owner and before.status(other) == :suspended,
+        )
+    }
+  } by {
+    withdrawing_one_key(before, owner, key, other)
+  }
+}
+
+proof fn withdrawing_one_key<Owner: Key + Copy + Owned, K: Key + Copy + Owned, Value: Equal + Owned>(
+  before: Registry<Owner, K, Value>,
+  owner: Owner,
+  key: K,
+  other: Owner,
+) {
+  spec ranking = without(before.ranking(key), owner)
+
+  claim if not before.keys_of(owner).has(key) { identical(ranking, before.ranking(key)) }
+  claim is_in_order(before.owner_order().filter(rest => rest != owner), ranking)
+  claim respects_claims(ranking)
+  claim places_held(ranking, other)
+    == if other == owner { 0 } else { before.keys_of(other).count_of(key) }
+  claim is_marked(ranking, other, other != owner and before.status(other) == :suspended)
+
+  prove places_held(before.ranking(key), owner) == before.keys_of(owner).count_of(key)
+  prove respects_claims(before.ranking(key))
+  withdrawing_keeps_order(before.owner_order(), before.ranking(key), owner)
+  leaving_keeps_marks(before.ranking(key), owner, other, before.status(other) == :suspended)
+}
+
+// Each contender's owner is registered, and is suspended just if the contender is.
+proof fn marks_follow_statuses<Owner: Key + Copy + Owned, K: Key + Copy + Owned, Value: Equal + Owned>(
+  registry: Registry<Owner, K, Value>,
+  key: K,
+) {
+  claim every rival in registry.ranking(key) {
+    registry.status(rival.owner)
+      == if rival.is_suspended { Status.suspended } else { Status.active }
+  } by {
+    prove places_held(registry.ranking(key), rival.owner) > 0
+    prove registry.keys_of(rival.owner).count_of(key) > 0
+    prove is_marked(registry.ranking(key), rival.owner, registry.status(rival.owner) == :suspended)
   }
 }

@@ -86,6 +86,13 @@ spec fn Registry.drifted_among(self, keys: [K], trails: Trails) -> [K] {
   keys.filter(key => has_drifted(@stacks, trails, key))
 }
 
+// A `proved require` can't call `trail_of` or `position`. Its proof would assume that the call
+// returns, and then wouldn't count for an importer that says `must not panic`.
+spec fn trail_in<K: Key, V>(stacks: Map<K, V>, trails: Trails, key: K) -> Trail? {
+  slot = map_index(stacks.entry_list(), key)
+  if slot >= 0 { trails.get(slot) } else { none }
+}
+
 // Whether each trail is up to date, and says truly whether its key has been met.
 spec fn are_trails<Owner: Key + Owned, K: Key, Value: Equal + Owned>(
   stacks: Map<K, Stack<Owner, Value>>,
@@ -93,7 +100,7 @@ spec fn are_trails<Owner: Key + Owned, K: Key, Value: Equal + Owned>(
   met: [K],
 ) -> Bool {
   every key: K {
-    if trail_of(stacks, trails, key) is some(trail) {
+    if trail_in(stacks, trails, key) is some(trail) {
       trail.is_met == met.has(key)
         and trail.is_changed == changes_value(
           ranking_in(stacks, key),
@@ -112,7 +119,7 @@ spec fn start_of<Owner: Key + Owned, K: Key, Value: Equal + Owned>(
   trails: Trails,
   key: K,
 ) -> Int {
-  trail = trail_of(stacks, trails, key) else return winning_place(ranking_in(stacks, key))
+  trail = trail_in(stacks, trails, key) else return winning_place(ranking_in(stacks, key))
   trail.first_winner
 }
 

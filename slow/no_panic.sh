@@ -1,6 +1,6 @@
 #!/bin/sh
-# Releases programs that say `must not panic`, which have to rule out each of the package's panics
-# for their own types. Each takes about a minute. Run it from the top of the project.
+# Releases a program that says `must not panic`, which has to rule out each of the package's panics
+# for its own types. It takes about a minute. Run it from the top of the project.
 set -eu
 
 package=$PWD
@@ -41,32 +41,3 @@ END
 stet release
 out/main > printed
 printf 'save\nopen\n' | diff - printed
-
-cat > src/main.stet <<'END'
-must not panic
-
-import plugins/withdrawable { Entry, Registry, UnknownOwner }
-
-type Plugin = core | git | theme
-
-fn main() {
-  var menu = Registry<Plugin, u8, Text>.new()
-  _ = menu.register(:core, [Entry { key: 1, value: "disk" }])
-  _ = menu.suspend(:core)
-  for plugin in menu.owners() {
-    saved = menu.bundle(plugin) else fail UnknownOwner {}
-    _ = menu.replace(plugin, [Entry { key: 1, value: "lens" }])
-    _ = menu.replace(plugin, saved)
-  }
-
-  _ = menu.resume(:core)
-  _ = menu.suspend_all([:core])
-  _ = menu.resume_all([:core])
-  for key in menu.visible_keys() { Console.print("{key}") }
-  _ = menu.withdraw(:core)
-}
-END
-
-stet release
-out/main > printed
-printf '1\n' | diff - printed

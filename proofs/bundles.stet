@@ -244,6 +244,7 @@ proof fn withdrawing_keeps_claims<Owner: Key + Copy + Owned, K: Key + Copy + Own
       and is_in_order(before.owner_order().filter(other => other != owner), ranking_in(after, key))
       and respects_claims(ranking_in(after, key))
   } by {
+    // This keeps the search short for an importer's own types.
     withdrawing_one_key(before, owner, key, owner)
   }
 
@@ -277,8 +278,6 @@ proof fn withdrawing_one_key<Owner: Key + Copy + Owned, K: Key + Copy + Owned, V
     == if other == owner { 0 } else { before.keys_of(other).count_of(key) }
   claim is_marked(ranking, other, other != owner and before.status(other) == :suspended)
 
-  prove places_held(before.ranking(key), owner) == before.keys_of(owner).count_of(key)
-  prove respects_claims(before.ranking(key))
   withdrawing_keeps_order(before.owner_order(), before.ranking(key), owner)
   leaving_keeps_marks(before.ranking(key), owner, other, before.status(other) == :suspended)
 }
@@ -292,8 +291,6 @@ proof fn marks_follow_statuses<Owner: Key + Copy + Owned, K: Key + Copy + Owned,
     registry.status(rival.owner)
       == if rival.is_suspended { Status.suspended } else { Status.active }
   } by {
-    prove places_held(registry.ranking(key), rival.owner) > 0
-    prove registry.keys_of(rival.owner).count_of(key) > 0
     prove is_marked(registry.ranking(key), rival.owner, registry.status(rival.owner) == :suspended)
   }
 }

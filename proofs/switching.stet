@@ -59,12 +59,8 @@ internal proof fn changes_are_met<Owner: Key + Copy + Owned, K: Key + Copy + Own
   }
 
   earlier = owners[..owners.size - 1]
-  prove identical(owners, earlier + [last])
   changes_are_met(start, earlier, status, key)
   suspending_one_more(start.ranking(key), earlier, last, status == :suspended)
-  owners_are_distinct(start, key)
-  no_change_twice(start.ranking(key), earlier, owners, status == :suspended)
-  prove start.keys_of(last).has(key) == (places_held(start.ranking(key), last) > 0)
 
   spec is_changed =
     shows_change(start.ranking_when(earlier, status, key), start.ranking_when(owners, status, key))
@@ -98,6 +94,7 @@ proof fn switching_keeps_claims<Owner: Key + Copy + Owned, K: Key + Copy + Owned
       and is_in_order(before.owner_order(), ranking_in(after, key))
       and respects_claims(ranking_in(after, key))
   } by {
+    // This keeps the search short for an importer's own types.
     switching_one_key(before, owner, status, key, owner)
   }
 
@@ -133,9 +130,6 @@ proof fn switching_one_key<Owner: Key + Copy + Owned, K: Key + Copy + Owned, Val
     if other == owner { status == :suspended } else { before.status(other) == :suspended },
   )
 
-  prove places_held(before.ranking(key), owner) == before.keys_of(owner).count_of(key)
-  prove is_marked(before.ranking(key), other, before.status(other) == :suspended)
-  prove respects_claims(before.ranking(key))
   suspending_keeps_order(before.owner_order(), before.ranking(key), owner, status == :suspended)
 }
 
@@ -176,12 +170,6 @@ proof fn changes_are_listed<Owner: Key + Copy + Owned, K: Key + Copy + Owned, Va
       with_suspended(before.ranking(key), owner, status == :suspended),
     )
   })
-
-  prove every key: K {
-    if not before.keys_of(owner).has(key) { identical(after.ranking(key), before.ranking(key)) }
-  } by {
-    switching_one_key(before, owner, status, key, owner)
-  }
 }
 
 // A key's trail says whether it has changed, and if it has, one of the owners offers it.

@@ -300,21 +300,3 @@ pub proof fn handover_shows_change<Owner: Equal, Value: Equal>(
   claim shows_change(before, after)
     == changes_value(after, winning_place(before), winning_place(after))
 }
-
-// If neither of two steps changes the visible value, then nor do both together. This only holds if
-// `==` is transitive.
-pub proof fn no_change_twice<Owner: Equal, Value: Equal>(
-  ranking: [Contender<Owner, Value>],
-  earlier: [Owner],
-  owners: [Owner],
-  is_suspended: Bool,
-) {
-  require has_distinct_owners(ranking)
-
-  spec halfway = with_all_suspended(ranking, earlier, is_suspended)
-  spec after = with_all_suspended(ranking, owners, is_suspended)
-
-  claim if shows_change(ranking, after) {
-    shows_change(ranking, halfway) or shows_change(halfway, after)
-  }
-}

@@ -39,3 +39,12 @@ END
 stet release
 out/main > printed
 printf '1\n' | diff - printed
+
+# README.md gives this as the way round a search that gives up, so it mustn't need those proofs.
+sed 's/^must not panic$/must only panic explicitly/' src/main.stet > explicit
+mv explicit src/main.stet
+stet release
+if grep -E 'that claims prove|Stet proved [0-9]+ claim' out/main.report; then
+  echo "the release relied on the package's claims" >&2
+  exit 1
+fi

@@ -41,6 +41,17 @@ test "a new winner with an equal value isn't a change" {
   expect icons.winner("save")?.owner == "theme"
 }
 
+test "a Map with the same entries in another order isn't a change, but is the one that's shown" {
+  var shortcuts = Registry<Text, Text, Map<Text, Int>>.new()
+  forward = Map<Text, Int>.of_pairs([("a", 1), ("b", 2)])
+  backward = Map<Text, Int>.of_pairs([("b", 2), ("a", 1)])
+  _ = shortcuts.register("core", [Entry { key: "keys", value: forward }])
+  expect shortcuts.register("theme", [Entry { key: "keys", value: backward }]) == []
+  expect shortcuts.get("keys")?.keys() == ["b", "a"]
+  expect shortcuts.withdraw("theme") == []
+  expect shortcuts.get("keys")?.keys() == ["a", "b"]
+}
+
 test "an owner has one bundle, even if that is empty" {
   var icons = Icons.new()
   expect icons.register("core", []) == []
@@ -134,6 +145,37 @@ test "a suspended owner is still registered, and can be withdrawn" {
   expect icons.register("seasonal", [entry("save", "snow")]) == ["save"]
 }
 
+test "a withdrawn owner's bundle goes back only by registering, as the latest and active" {
+  var icons = Icons.new()
+  _ = icons.register("git", [entry("save", "tick"), entry("log", "tree")])
+  _ = icons.register("theme", [entry("save", "cloud")])
+  _ = icons.suspend("git")
+  saved = icons.bundle("git") else panic("git is registered")
+  expect icons.withdraw("git") == []
+  expect icons.replace("git", saved) fails UnknownOwner {}
+  expect icons.suspend_all(["theme", "git"]) fails UnknownOwner {}
+  expect icons.status("theme") == :active
+  expect icons.register("git", saved) == ["save", "log"]
+  expect icons.status("git") == :active and icons.get("save") == "tick"
+  expect icons.owners() == ["theme", "git"]
+}
+
+test "the few that stay when a crowd leaves keep their places and their statuses" {
+  var icons = Icons.new()
+  crowd = List.filled_by(20, number => "o{number}")
+  for owner in crowd { _ = icons.register(owner, [entry("save", owner)]) }
+  _ = icons.suspend("o19")
+  for owner in crowd {
+    if owner is "o3" | "o11" | "o19" { continue }
+    changed: List<Text> = if owner == "o18" { ["save"] } else { [] }
+    expect icons.withdraw(owner) == changed
+  }
+
+  expect icons.get("save") == "o11"
+  expect icons.hidden("save").map(contender => contender.owner) == ["o19", "o3"]
+  expect icons.resume("o19") == ["save"] and icons.get("save") == "o19"
+}
+
 test "hidden contenders are listed in the order that they would be revealed" {
   var icons = three_deep()
   _ = icons.register("fallback", [entry("save", "box", -1)])
@@ -212,6 +254,27 @@ test "withdrawing an owner frees its claims, but doesn't revive a refused bundle
   expect icons.register("rival", [entry("lock", "key")]) fails :claimed("lock", "vault")
   expect icons.withdraw("vault") == ["lock"] and icons.get("lock") is none
   expect icons.register("rival", [exclusive("lock", "key")]) == ["lock"]
+}
+
+test "a copy of a registry changes apart from the original" {
+  var original = Icons.new()
+  _ = original.register("core", [entry("save", "disk")])
+  _ = original.register("git", [entry("save", "tick")])
+  var copied = copy original
+  expect copied.withdraw("git") == ["save"]
+  expect copied.register("vault", [exclusive("lock", "padlock")]) == ["lock"]
+  expect original.get("save") == "tick" and original.owners() == ["core", "git"]
+  expect original.register("spy", [entry("lock", "key")]) == ["lock"]
+  expect copied.get("lock") == "padlock"
+}
+
+test "the empty text is an owner, a key and a value like any other" {
+  var icons = Icons.new()
+  expect icons.register("", [exclusive("", "")]) == [""]
+  expect icons.get("") is some("")
+  expect icons.register("spy", [entry("", "key")]) fails :claimed("", "")
+  expect icons.suspend_all([""]) == [""]
+  expect icons.get("") is none
 }
 
 test "owners are listed earliest first, even if they're suspended or have empty bundles" {

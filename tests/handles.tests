@@ -57,3 +57,21 @@ test "every other way to fail uses up the offered values too" {
   expect Handles.closed.sorted() == [3, 4, 5, 6, 7]
   expect commands.get("x")?.handle.id == 1 and commands.get("d")?.handle.id == 2
 }
+
+test "a handle is closed once, when its entry is replaced or withdrawn, or the registry is dropped" {
+  {
+    var commands = Commands.new()
+    _ = commands.register("core", [offer("save", 1), offer("open", 2)])
+    _ = commands.register("git", [offer("save", 3)])
+    _ = commands.suspend_all(["core", "git"])
+    _ = commands.resume_all(["core", "git"])
+    expect Handles.closed == []
+    expect commands.replace("core", [offer("save", 4)]) == ["open"]
+    expect Handles.closed.sorted() == [1, 2]
+    expect commands.withdraw("git") == ["save"]
+    expect Handles.closed.sorted() == [1, 2, 3]
+    expect commands.get("save")?.handle.id == 4
+  }
+
+  expect Handles.closed.sorted() == [1, 2, 3, 4]
+}

@@ -3,6 +3,7 @@
 
 pub module
 
+part safe_mode
 part terms/registry, terms/switching, proofs/bundles, proofs/switching
 
 // A panic partway through a change would leave a bundle half applied. The lookups that rely on
@@ -12,13 +13,12 @@ must only panic explicitly
 
 import ./roster { Roster }
 import ./stack {
-  Stack, arriving_keeps_order, can_place, changes_value, handover_shows_change, has_distinct_owners,
-  is_in_order, is_marked, latest_is_placed, leaving_keeps_marks, leaving_keeps_order, places_held,
-  placing_adds, shown, shows_change, shows_replacement, single_places_are_distinct,
-  suspending_keeps_order, suspending_one_more, winning_place, with_all_suspended, with_latest,
-  with_placed, with_suspended, withdrawing_keeps_order, without,
+  Handover, Stack, arriving_keeps_order, can_place, changes_value, handover_shows_change,
+  has_distinct_owners, is_in_order, is_marked, latest_is_placed, leaving_keeps_marks,
+  leaving_keeps_order, places_held, placing_adds, shown, shows_change, shows_replacement,
+  single_places_are_distinct, suspending_keeps_order, suspending_one_more, winning_place,
+  with_all_suspended, with_latest, with_placed, with_suspended, withdrawing_keeps_order, without,
 }
-import ./trail { Trail }
 
 // One owner's value for a key.
 pub type Contender<Owner, Value> = stack.Contender<Owner, Value>
@@ -58,10 +58,6 @@ pub type Status = active | suspended
 
 // What the registry remembers of an accepted bundle. Its values are in the stacks.
 type Registration<K> { keys: List<K>, status: Status }
-
-// Each trail is filed under its key's position among the stacks, which saves copying the key. No
-// position changes while owners are suspended or resumed.
-type Trails = Map<Int, Trail>
 
 pub type Registry<Owner: Key + Copy + Owned, K: Key + Copy + Owned, Value: Equal + Owned> {
   stacks: Map<K, Stack<Owner, Value>>,
@@ -481,109 +477,6 @@ fn Registry.set_status(edit self, owner: Owner, status: Status) -> List<K> fails
   changed
 }
 
-fn Registry.set_statuses(edit self, owners: [Owner], status: Status) -> List<K> fails UnknownOwner {
-  claim never panics
-  claim fails == owners.any(owner => (old self).status(owner) is none)
-  claim if succeeds { @differs_only_in_statuses(old self, owners, status) }
-  claim if succeeds { lists_switches(result, owners, status, old self, self) }
-
-  // Every owner is looked up before any is changed, so that a failure changes nothing.
-  if owners.any(owner => @status(owner) is none) { fail UnknownOwner {} }
-
-  var trails = Trails(), met = List<K>()
-  for done, owner in owners {
-    invariant @differs_only_in_statuses(old self, owners[..done], status)
-    invariant identical(met, without_repeats((old self).changes_in_turn(owners[..done], status)))
-    invariant are_trails(@stacks, trails, met) and @began_as(old self, trails)
-
-    spec before = self
-    spec keys = @changes_by(owner, status)
-    proof meeting_more((old self).changes_in_turn(owners[..done], status), keys)
-    @take_turn(owner, status, edit trails, edit met)
-    proof changes_are_listed(before, self, owner, status)
-    proof taking_a_turn(old self, before, self, owners, done, status, keys)
-  }
-
-  // A key that one turn changed may have been changed back by a later one.
-  proof turns_add_up(old self, self, owners, status, trails, met)
-  var changed = met.into_filtered(key => has_changed(@stacks, trails, key))
-  if trails.any((_, trail) => trail.has_drifted()) { changed.append(@drifted_keys(owners, trails)) }
-  changed
-}
-
-// Gives one of several owners a status, and adds the keys that it's the first to change to `met`.
-fn Registry.take_turn(
-  edit self,
-  owner: Owner,
-  status: Status,
-  edit trails: Trails,
-  edit met: List<K>,
-) fails UnknownOwner {
-  proved require are_trails(@stacks, trails, met)
-
-  claim never panics
-  claim fails == ((old self).status(owner) is none)
-  claim if succeeds { @differs_only_in_status(old self, owner, status) }
-  claim @has_new_keys(old self, owner, (old self).keys_of(owner))
-  claim identical(@owner_order(), (old self).owner_order())
-  claim are_trails(@stacks, trails, met)
-  claim have_same_starts(old @stacks, old trails, @stacks, trails)
-  claim if succeeds {
-    identical(met, with_keys(old met, (old self).changes_by(owner, status)))
-  }
-
-  edit registration = @registrations.get(owner) else fail UnknownOwner {}
-  registration.status = status
-  for at, key in registration.keys {
-    invariant has_no_empty_stack(@stacks)
-    invariant has_switched(old @stacks, @stacks, owner, status, registration.keys[..at])
-    invariant are_trails(@stacks, trails, met)
-    invariant have_same_starts(old @stacks, old trails, @stacks, trails)
-    invariant identical(
-      met,
-      with_keys(old met, (old self).changes_among(registration.keys[..at], owner, status)),
-    )
-
-    proof occurs_once(registration.keys, at)
-    prove identical(ranking_in(@stacks, key), (old self).ranking(key))
-    prove places_held(ranking_in(@stacks, key), owner) == 1
-    proof owners_are_distinct(old self, key)
-    proof changing_next(old self, old met, registration.keys, at, owner, status)
-    switch_entry(edit @stacks, owner, status, key, edit trails, edit met)
-  }
-
-  proof switching_keeps_claims(old self, @stacks, owner, status)
-}
-
-// Returns the keys that changed though no one turn changed them, each where it's first met in these
-// owners' bundles.
-fn Registry.drifted_keys(self, owners: [Owner], trails: Trails) -> List<K> {
-  proved require every owner in owners { @registrations.has(owner) }
-
-  claim never panics
-  claim identical(result, without_repeats(@drifted_among(@keys_of_all(owners), trails)))
-
-  var drifted = Set<K>()
-  for done, owner in owners {
-    invariant identical(
-      members(drifted),
-      without_repeats(@drifted_among(@keys_of_all(owners[..done]), trails)),
-    )
-
-    registration = @registrations.get(owner) else panic("each listed owner is registered")
-    keys = registration.keys.filter(key => has_drifted(@stacks, trails, key))
-    proof filter_join(
-      @keys_of_all(owners[..done]),
-      @keys_of(owner),
-      key => has_drifted(@stacks, trails, key),
-    )
-    proof meeting_more(@drifted_among(@keys_of_all(owners[..done]), trails), keys)
-    add_keys(edit drifted, keys)
-  }
-
-  drifted.into_list()
-}
-
 // Returns the first reason to refuse one of a bundle's entries, if there is one. Whatever the owner
 // offers now doesn't count.
 fn Registry.refusal(self, owner: Owner, bundle: [Entry<K, Value>]) -> Refusal<Owner, K>? {
@@ -699,75 +592,4 @@ fn remove_entries<Owner: Key + Owned, K: Key + Copy + Owned, Value: Equal + Owne
   }
 
   changed
-}
-
-// Suspends or resumes an owner's contender for one key, and follows the key if it changes hands.
-fn switch_entry<Owner: Key + Owned, K: Key + Copy + Owned, Value: Equal + Owned>(
-  edit stacks: Map<K, Stack<Owner, Value>>,
-  owner: Owner,
-  status: Status,
-  key: K,
-  edit trails: Trails,
-  edit met: List<K>,
-) {
-  proved require places_held(ranking_in(stacks, key), owner) == 1
-  proved require has_distinct_owners(ranking_in(stacks, key))
-  proved require are_trails(stacks, trails, met)
-
-  spec before = ranking_in(old stacks, key)
-  spec after = with_suspended(before, owner, status == :suspended)
-
-  claim never panics
-  claim stacks.has(key) and identical(ranking_in(stacks, key), after)
-  claim differ_only_at(old stacks, stacks, key)
-  claim are_trails(stacks, trails, met)
-  claim have_same_starts(old stacks, old trails, stacks, trails)
-  claim identical(
-    met,
-    if shows_change(before, after) and not (old met).has(key) { old met + [key] } else { old met },
-  )
-
-  proof handover_shows_change(before, after)
-  slot = stacks.position(key) else panic("each key in an accepted bundle has a stack")
-  edit stack = stacks.value_at(slot)
-  place = stack.position(owner) else panic("an owner is in the stack of each key in its bundle")
-  if stack.set_suspended(place, status == :suspended) is some(handover) {
-    edit trail = trails.get_or_insert(slot, Trail { first_winner: handover.from })
-    if trail.follow(stack, handover) { met.push(key) }
-  }
-
-  prove every other: K {
-    map_index(stacks.entry_list(), other) == map_index((old stacks).entry_list(), other)
-  }
-
-  prove every other: K {
-    if other != key {
-      trail_in(stacks, trails, other) == trail_in(old stacks, old trails, other)
-    }
-  }
-}
-
-// Returns none if the key hasn't changed hands.
-fn trail_of<K: Key, V>(stacks: Map<K, V>, trails: Trails, key: K) -> Trail? {
-  trails.get(try stacks.position(key))
-}
-
-fn has_changed<K: Key, V>(stacks: Map<K, V>, trails: Trails, key: K) -> Bool {
-  trail_of(stacks, trails, key) is some(trail) and trail.is_changed
-}
-
-fn has_drifted<K: Key, V>(stacks: Map<K, V>, trails: Trails, key: K) -> Bool {
-  trail_of(stacks, trails, key) is some(trail) and trail.has_drifted()
-}
-
-// Adds the keys that a set lacks, in their order.
-fn add_keys<K: Key + Copy + Owned>(edit met: Set<K>, take keys: List<K>) {
-  claim never panics
-  claim identical(members(met), with_keys(members(old met), old keys))
-
-  for at, key in take keys {
-    invariant identical(members(met), with_keys(members(old met), (old keys)[..at]))
-
-    met.put(key)
-  }
 }

@@ -1,0 +1,144 @@
+// The loops that take an owner's entries to their keys' stacks, or read its keys. Those that do
+// only part of a change are given the stacks, since a Registry's claims don't hold partway through.
+part of withdrawable
+
+// Puts each of an owner's entries in its key's stack, in place of any that the owner had there.
+// Returns the keys whose visible value changed.
+fn put_entries<Owner: Key + Copy + Owned, K: Key + Copy + Owned, Value: Equal + Owned>(
+  edit stacks: Map<K, Stack<Owner, Value>>,
+  roster: Roster<Owner>,
+  owner: Owner,
+  status: Status,
+  take bundle: List<Entry<K, Value>>,
+) -> List<K> {
+  proved require has_distinct_keys(bundle) and has_no_empty_stack(stacks)
+  proved require every key: K { can_place(roster.order(), ranking_in(stacks, key), owner) }
+
+  spec keys = keys_in(old bundle)
+
+  claim never panics
+  claim lists_replacements_in(result, owner, keys, old stacks, stacks)
+  claim has_no_empty_stack(stacks)
+  claim has_no_repeats(result) and keeps_order(result, keys)
+  claim has_put(old stacks, stacks, roster.order(), owner, status, old bundle, keys)
+
+  var changed = List<K>()
+  for at, entry in take bundle {
+    invariant lists_replacements_in(changed, owner, keys[..at], old stacks, stacks)
+    invariant has_no_empty_stack(stacks)
+    invariant has_no_repeats(changed) and keeps_order(changed, keys[..at])
+    invariant has_put(old stacks, stacks, roster.order(), owner, status, old bundle, keys[..at])
+
+    Entry { key, value, priority, is_exclusive } = take entry
+    prove not keys[..at].has(key) and identical(keys[..at + 1], keys[..at] + [key])
+    proof order_extends(changed, keys[..at], key)
+    prove identical(ranking_in(stacks, key), ranking_in(old stacks, key))
+    is_suspended = status == :suspended
+    contender = Contender { owner, value, priority, is_exclusive, is_suspended }
+    prove identical(offer_in(old bundle, key, owner, status), some(contender))
+    spec before = stacks
+    if stacks.get_or_insert(key, Stack()).put(contender, roster) { changed.push(key) }
+    prove differ_only_at(before, stacks, keys[at])
+  }
+
+  changed
+}
+
+// Takes an owner out of the stacks of these keys. Returns those whose visible value changed.
+fn remove_entries<Owner: Key + Owned, K: Key + Copy + Owned, Value: Equal + Owned>(
+  edit stacks: Map<K, Stack<Owner, Value>>,
+  owner: Owner,
+  keys: [K],
+) -> List<K> {
+  proved require has_no_repeats(keys) and has_no_empty_stack(stacks)
+  proved require every key in keys { places_held(ranking_in(stacks, key), owner) == 1 }
+
+  claim never panics
+  claim lists_changes_in(result, old stacks, stacks)
+  claim has_no_empty_stack(stacks)
+  claim has_no_repeats(result) and keeps_order(result, keys)
+  claim has_left(old stacks, stacks, owner, keys)
+
+  var changed = List<K>()
+  for at, key in keys {
+    invariant lists_changes_in(changed, old stacks, stacks)
+    invariant has_no_empty_stack(stacks)
+    invariant has_no_repeats(changed) and keeps_order(changed, keys[..at])
+    invariant has_left(old stacks, stacks, owner, keys[..at])
+
+    proof occurs_once(keys, at)
+    proof order_extends(changed, keys[..at], key)
+    prove identical(ranking_in(stacks, key), ranking_in(old stacks, key))
+    prove places_held(ranking_in(stacks, key), owner) == 1
+    spec before = stacks
+    edit stack = stacks.get(key) else panic("each key in an accepted bundle has a stack")
+    place = stack.position(owner) else panic("an owner is in the stack of each key in its bundle")
+    if stack.remove(place) { changed.push(key) }
+    if stack.contenders.is_empty() { _ = stacks.swap_remove(key) }
+    prove differ_only_at(before, stacks, key)
+  }
+
+  changed
+}
+
+fn Registry.set_status(edit self, owner: Owner, status: Status) -> List<K> fails UnknownOwner {
+  claim never panics
+  claim fails == ((old self).status(owner) is none)
+  claim if succeeds { @differs_only_in_status(old self, owner, status) }
+  claim @has_new_keys(old self, owner, (old self).keys_of(owner))
+  claim identical(@owner_order(), (old self).owner_order())
+  claim if succeeds { lists_changes(result, @keys_of(owner), old self, self) }
+
+  edit registration = @registrations.get(owner) else fail UnknownOwner {}
+  registration.status = status
+
+  var changed = List<K>()
+  for at, key in registration.keys {
+    invariant lists_changes_in(changed, old @stacks, @stacks)
+    invariant has_no_empty_stack(@stacks)
+    invariant has_no_repeats(changed) and keeps_order(changed, registration.keys[..at])
+    invariant has_switched(old @stacks, @stacks, owner, status, registration.keys[..at])
+
+    proof occurs_once(registration.keys, at)
+    proof order_extends(changed, registration.keys[..at], key)
+    prove places_held(ranking_in(@stacks, key), owner) == 1
+    prove identical(ranking_in(@stacks, key), (old self).ranking(key))
+    proof owners_are_distinct(old self, key)
+    spec before = @stacks
+    edit stack = @stacks.get(key) else panic("each key in an accepted bundle has a stack")
+    place = stack.position(owner) else panic("an owner is in the stack of each key in its bundle")
+    handover = stack.set_suspended(place, status == :suspended)
+    proof handover_shows_change((old self).ranking(key), stack.contenders)
+    if handover is some(made) and stack.is_changed_by(made) { changed.push(key) }
+    prove differ_only_at(before, @stacks, key)
+  }
+
+  proof switching_keeps_claims(old self, @stacks, owner, status)
+  changed
+}
+
+// Returns every key that is offered, visible or not, in the order that they're first met.
+fn Registry.offered_keys(self) -> Set<K> {
+  claim never panics
+  claim identical(members(result), without_repeats(@keys_of_all(@owner_order())))
+
+  var keys = Set<K>()
+  owners = @roster.list()
+  for done, owner in owners {
+    invariant identical(members(keys), without_repeats(@keys_of_all(owners[..done])))
+
+    registration = @registrations.get(owner) else panic("each owner on the roster is registered")
+    for at, key in registration.keys {
+      invariant identical(
+        members(keys),
+        without_repeats(@keys_of_all(owners[..done]) + registration.keys[..at]),
+      )
+
+      proof meeting_next(@keys_of_all(owners[..done]), registration.keys, at)
+      prove keys.has(key) == members(keys).has(key)
+      keys.add(key)
+    }
+  }
+
+  keys
+}

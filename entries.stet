@@ -2,6 +2,19 @@
 // only part of a change are given the stacks, since a Registry's claims don't hold partway through.
 part of withdrawable
 
+// Returns where an owner's entry for a key of its bundle is: the key's slot among the stacks, and
+// the owner's place in that stack. It's inline for the same reason as `Stack.position`.
+inline fn locate<Owner: Key + Owned, K: Key, Value: Equal + Owned>(
+  stacks: Map<K, Stack<Owner, Value>>,
+  owner: Owner,
+  key: K,
+) -> (Int, Int) {
+  slot = stacks.position(key) else panic("each key in an accepted bundle has a stack")
+  stack = stacks.value_at(slot)
+  place = stack.position(owner) else panic("an owner is in the stack of each key in its bundle")
+  (slot, place)
+}
+
 // Puts each of an owner's entries in its key's stack, in place of any that the owner had there.
 // Returns the keys whose visible value changed.
 fn put_entries<Owner: Key + Copy + Owned, K: Key + Copy + Owned, Value: Equal + Owned>(
@@ -71,8 +84,8 @@ fn remove_entries<Owner: Key + Owned, K: Key + Copy + Owned, Value: Equal + Owne
     prove identical(ranking_in(stacks, key), ranking_in(old stacks, key))
     prove places_held(ranking_in(stacks, key), owner) == 1
     spec before = stacks
-    edit stack = stacks.get(key) else panic("each key in an accepted bundle has a stack")
-    place = stack.position(owner) else panic("an owner is in the stack of each key in its bundle")
+    (slot, place) = locate(stacks, owner, key)
+    edit stack = stacks.value_at(slot)
     if stack.remove(place) { changed.push(key) }
     if stack.contenders.is_empty() { _ = stacks.swap_remove(key) }
     prove differ_only_at(before, stacks, key)
@@ -105,8 +118,8 @@ fn Registry.set_status(edit self, owner: Owner, status: Status) -> List<K> fails
     prove identical(ranking_in(@stacks, key), (old self).ranking(key))
     proof owners_are_distinct(old self, key)
     spec before = @stacks
-    edit stack = @stacks.get(key) else panic("each key in an accepted bundle has a stack")
-    place = stack.position(owner) else panic("an owner is in the stack of each key in its bundle")
+    (slot, place) = locate(@stacks, owner, key)
+    edit stack = @stacks.value_at(slot)
     handover = stack.set_suspended(place, status == :suspended)
     proof handover_shows_change((old self).ranking(key), stack.contenders)
     if handover is some(made) and stack.is_changed_by(made) { changed.push(key) }

@@ -103,9 +103,8 @@ fn switch_entry<Owner: Key + Owned, K: Key + Copy + Owned, Value: Equal + Owned>
   )
 
   proof handover_shows_change(before, after)
-  slot = stacks.position(key) else panic("each key in an accepted bundle has a stack")
+  (slot, place) = locate(stacks, owner, key)
   edit stack = stacks.value_at(slot)
-  place = stack.position(owner) else panic("an owner is in the stack of each key in its bundle")
   if stack.set_suspended(place, status == :suspended) is some(handover) {
     edit trail = trails.get_or_insert(slot, Trail { first_winner: handover.from })
     if trail.follow(stack, handover) { met.push(key) }

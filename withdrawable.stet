@@ -344,9 +344,8 @@ pub fn Registry.bundle<Owner, K, Value: Copy>(self, owner: Owner) -> List<Entry<
 
     proof occurs_once(registration.keys, at)
     prove places_held(@ranking(key), owner) == 1
-    stack = @stacks.get(key) else panic("each key in an accepted bundle has a stack")
-    place = stack.position(owner) else panic("an owner is in the stack of each key in its bundle")
-    Contender { value, priority, is_exclusive, .. } = stack.contenders[place]
+    (slot, place) = locate(@stacks, owner, key)
+    Contender { value, priority, is_exclusive, .. } = @stacks.value_at(slot).contenders[place]
     entries.push(Entry { key, value, priority, is_exclusive })
   }
 

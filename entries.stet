@@ -94,6 +94,7 @@ fn remove_entries<Owner: Key + Owned, K: Key + Copy + Owned, Value: Equal + Owne
   changed
 }
 
+// Suspends or resumes one owner. Returns the keys whose visible value changed.
 fn Registry.set_status(edit self, owner: Owner, status: Status) -> List<K> fails UnknownOwner {
   claim never panics
   claim fails == ((old self).status(owner) is none)
@@ -118,9 +119,8 @@ fn Registry.set_status(edit self, owner: Owner, status: Status) -> List<K> fails
     prove identical(ranking_in(@stacks, key), (old self).ranking(key))
     proof owners_are_distinct(old self, key)
     spec before = @stacks
-    (slot, place) = locate(@stacks, owner, key)
-    edit stack = @stacks.value_at(slot)
-    handover = stack.set_suspended(place, status == :suspended)
+    (slot, handover) = switch_entry(edit @stacks, owner, status, key)
+    stack = @stacks.value_at(slot)
     proof handover_shows_change((old self).ranking(key), stack.contenders)
     if handover is some(made) and stack.is_changed_by(made) { changed.push(key) }
     prove differ_only_at(before, @stacks, key)
@@ -128,6 +128,18 @@ fn Registry.set_status(edit self, owner: Owner, status: Status) -> List<K> fails
 
   proof switching_keeps_claims(old self, @stacks, owner, status)
   changed
+}
+
+// Suspends or resumes an owner's contender for one key. Returns the key's slot, and the handover if
+// the key changed hands.
+inline fn switch_entry<Owner: Key + Owned, K: Key, Value: Equal + Owned>(
+  edit stacks: Map<K, Stack<Owner, Value>>,
+  owner: Owner,
+  status: Status,
+  key: K,
+) -> (Int, Handover?) {
+  (slot, place) = locate(stacks, owner, key)
+  (slot, stacks.value_at(slot).set_suspended(place, status == :suspended))
 }
 
 // Returns every key that is offered, visible or not, in the order that they're first met.

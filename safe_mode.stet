@@ -33,6 +33,8 @@ fn Registry.set_statuses(edit self, owners: [Owner], status: Status) -> List<K> 
 }
 
 // Gives one of several owners a status, and adds the keys that it's the first to change to `met`.
+// It can't call `set_status`, since a trail also needs the handovers that leave an equal value, and
+// listing those would slow down every `suspend` and `resume`.
 fn Registry.take_turn(
   edit self,
   owner: Owner,
@@ -70,14 +72,14 @@ fn Registry.take_turn(
     prove places_held(ranking_in(@stacks, key), owner) == 1
     proof owners_are_distinct(old self, key)
     proof changing_next(old self, old met, registration.keys, at, owner, status)
-    switch_entry(edit @stacks, owner, status, key, edit trails, edit met)
+    switch_and_follow(edit @stacks, owner, status, key, edit trails, edit met)
   }
 
   proof switching_keeps_claims(old self, @stacks, owner, status)
 }
 
 // Suspends or resumes an owner's contender for one key, and follows the key if it changes hands.
-fn switch_entry<Owner: Key + Owned, K: Key + Copy + Owned, Value: Equal + Owned>(
+fn switch_and_follow<Owner: Key + Owned, K: Key + Copy + Owned, Value: Equal + Owned>(
   edit stacks: Map<K, Stack<Owner, Value>>,
   owner: Owner,
   status: Status,
@@ -103,11 +105,10 @@ fn switch_entry<Owner: Key + Owned, K: Key + Copy + Owned, Value: Equal + Owned>
   )
 
   proof handover_shows_change(before, after)
-  (slot, place) = locate(stacks, owner, key)
-  edit stack = stacks.value_at(slot)
-  if stack.set_suspended(place, status == :suspended) is some(handover) {
-    edit trail = trails.get_or_insert(slot, Trail { first_winner: handover.from })
-    if trail.follow(stack, handover) { met.push(key) }
+  (slot, handover) = switch_entry(edit stacks, owner, status, key)
+  if handover is some(made) {
+    edit trail = trails.get_or_insert(slot, Trail { first_winner: made.from })
+    if trail.follow(stacks.value_at(slot), made) { met.push(key) }
   }
 
   prove every other: K {

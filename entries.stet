@@ -142,26 +142,30 @@ inline fn switch_entry<Owner: Key + Owned, K: Key, Value: Equal + Owned>(
   (slot, stacks.value_at(slot).set_suspended(place, status == :suspended))
 }
 
-// Returns every key that is offered, visible or not, in the order that they're first met.
-fn Registry.offered_keys(self) -> Set<K> {
+// Returns the wanted keys of these owners' bundles, each where it's first met.
+fn Registry.keys_offered_by(self, owners: [Owner], is_wanted: pure fn(K) -> Bool) -> Set<K> {
+  proved require every owner in owners { @registrations.has(owner) }
+
   claim never panics
-  claim identical(members(result), without_repeats(@keys_of_all(@owner_order())))
+  claim identical(members(result), without_repeats(@keys_of_all(owners).filter(is_wanted)))
 
   var keys = Set<K>()
-  owners = @roster.list()
   for done, owner in owners {
-    invariant identical(members(keys), without_repeats(@keys_of_all(owners[..done])))
+    invariant identical(
+      members(keys),
+      without_repeats(@keys_of_all(owners[..done]).filter(is_wanted)),
+    )
 
-    registration = @registrations.get(owner) else panic("each owner on the roster is registered")
+    registration = @registrations.get(owner) else panic("each of these owners is registered")
     for at, key in registration.keys {
       invariant identical(
         members(keys),
-        without_repeats(@keys_of_all(owners[..done]) + registration.keys[..at]),
+        without_repeats((@keys_of_all(owners[..done]) + registration.keys[..at]).filter(is_wanted)),
       )
 
-      proof meeting_next(@keys_of_all(owners[..done]), registration.keys, at)
+      proof meeting_next_wanted(@keys_of_all(owners[..done]), registration.keys, at, is_wanted)
       prove keys.has(key) == members(keys).has(key)
-      keys.add(key)
+      if is_wanted(key) { keys.add(key) }
     }
   }
 

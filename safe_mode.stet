@@ -28,7 +28,12 @@ fn Registry.set_statuses(edit self, owners: [Owner], status: Status) -> List<K> 
   // A key that one turn changed may have been changed back by a later one.
   proof turns_add_up(old self, self, owners, status, trails, met)
   var changed = met.into_filtered(key => has_changed(@stacks, trails, key))
-  if trails.any((_, trail) => trail.has_drifted()) { changed.append(@drifted_keys(owners, trails)) }
+
+  // The keys that changed though no one turn changed them come last.
+  if trails.any((_, trail) => trail.has_drifted()) {
+    changed.append(@keys_offered_by(owners, key => has_drifted(@stacks, trails, key)).into_list())
+  }
+
   changed
 }
 
@@ -119,47 +124,6 @@ fn switch_and_follow<Owner: Key + Owned, K: Key + Copy + Owned, Value: Equal + O
     if other != key {
       trail_in(stacks, trails, other) == trail_in(old stacks, old trails, other)
     }
-  }
-}
-
-// Returns the keys that changed though no one turn changed them, each where it's first met in these
-// owners' bundles.
-fn Registry.drifted_keys(self, owners: [Owner], trails: Trails) -> List<K> {
-  proved require every owner in owners { @registrations.has(owner) }
-
-  claim never panics
-  claim identical(result, without_repeats(@drifted_among(@keys_of_all(owners), trails)))
-
-  var drifted = Set<K>()
-  for done, owner in owners {
-    invariant identical(
-      members(drifted),
-      without_repeats(@drifted_among(@keys_of_all(owners[..done]), trails)),
-    )
-
-    registration = @registrations.get(owner) else panic("each listed owner is registered")
-    keys = registration.keys.filter(key => has_drifted(@stacks, trails, key))
-    proof filter_join(
-      @keys_of_all(owners[..done]),
-      @keys_of(owner),
-      key => has_drifted(@stacks, trails, key),
-    )
-    proof meeting_more(@drifted_among(@keys_of_all(owners[..done]), trails), keys)
-    add_keys(edit drifted, keys)
-  }
-
-  drifted.into_list()
-}
-
-// Adds the keys that a set lacks, in their order.
-fn add_keys<K: Key + Copy + Owned>(edit met: Set<K>, take keys: List<K>) {
-  claim never panics
-  claim identical(members(met), with_keys(members(old met), old keys))
-
-  for at, key in take keys {
-    invariant identical(members(met), with_keys(members(old met), (old keys)[..at]))
-
-    met.put(key)
   }
 }
 

@@ -398,7 +398,8 @@ pub fn Registry.visible_keys(self) -> Set<K> {
   claim identical(result.keys(), @listing())
 
   // Finding a winner skips any suspended contenders, so it's done for each key and not each entry.
-  var keys = @offered_keys()
+  var keys = @keys_offered_by(@owners(), _ => true)
+  proof filter_all(@keys_of_all(@owner_order()), _ => true)
   spec offered = keys
   keys.retain(key => @winner(key) is not none)
   prove identical(

@@ -433,6 +433,20 @@ proof fn meeting_next<K: Equal>(done: [K], keys: [K], at: Int) {
   )
 }
 
+proof fn meeting_next_wanted<K: Equal>(done: [K], keys: [K], at: Int, is_wanted: fn(K) -> Bool) {
+  require 0 <= at < keys.size
+
+  spec met = without_repeats((done + keys[..at]).filter(is_wanted))
+
+  claim identical(
+    without_repeats((done + keys[..at + 1]).filter(is_wanted)),
+    if is_wanted(keys[at]) and not met.has(keys[at]) { met + [keys[at]] } else { met },
+  )
+
+  prove identical(done + keys[..at + 1], done + keys[..at] + [keys[at]])
+  filter_join(done + keys[..at], [keys[at]], is_wanted)
+}
+
 proof fn filtering_members<Owner: Key + Copy + Owned, K: Key + Copy + Owned, Value: Equal + Owned>(
   registry: Registry<Owner, K, Value>,
   items: [MapEntry<K, ()>],

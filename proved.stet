@@ -10,7 +10,7 @@ import ./stack {
   sides_meet_at, with_latest, with_placed, with_suspended, without,
 }
 import ./withdrawable {
-  Entry, Registry, Status, UnknownOwner, changes_are_met, filtering_joined, keys_in, offer_in,
+  Entry, Registry, Status, UnknownOwner, some_turn_changes, filtering_joined, keys_in, offer_in,
   taking_a_turn, with_bundle, with_offer, without_repeats,
 }
 
@@ -254,7 +254,7 @@ pub fn one_call_matches_the_loop(
     result.0.registry.visible_keys().keys() == result.1.registry.visible_keys().keys()
   }
 
-  // The call returns the loop's keys, each where it's first met, but for those that end as they
+  // The call returns the loop's keys, each where it first comes, but for those that end as they
   // began.
   claim if succeeds {
     result.0.keys
@@ -275,7 +275,7 @@ pub fn one_call_matches_the_loop(
   prove every key: Text {
     if keys.has(key) { looped.keys.has(key) }
   } by {
-    changes_are_met(start, owners, status, key)
+    some_turn_changes(start, owners, status, key)
   }
 
   proof filtering_joined(looped.keys, start.keys_of_all(owners), key => keys.has(key), _ => false)

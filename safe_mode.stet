@@ -11,23 +11,26 @@ fn Registry.set_statuses(edit self, owners: [Owner], status: Status) -> List<K> 
   // Every owner is looked up before any is changed, so that a failure changes nothing.
   if owners.any(owner => @status(owner) is none) { fail UnknownOwner {} }
 
-  var trails = Trails(), met = List<K>()
+  var trails = Trails(), changed_in_turn = List<K>()
   for done, owner in owners {
     invariant @differs_only_in_statuses(old self, owners[..done], status)
-    invariant identical(met, without_repeats((old self).changes_in_turn(owners[..done], status)))
-    invariant are_trails(@stacks, trails, met) and @began_as(old self, trails)
+    invariant identical(
+      changed_in_turn,
+      without_repeats((old self).changes_in_turn(owners[..done], status)),
+    )
+    invariant are_trails(@stacks, trails, changed_in_turn) and @began_as(old self, trails)
 
     spec before = self
     spec keys = @changes_by(owner, status)
     proof meeting_more((old self).changes_in_turn(owners[..done], status), keys)
-    @take_turn(owner, status, edit trails, edit met)
+    @take_turn(owner, status, edit trails, edit changed_in_turn)
     proof changes_are_listed(before, self, owner, status)
     proof taking_a_turn(old self, before, self, owners, done, status, keys)
   }
 
   // A key that one turn changed may have been changed back by a later one.
-  proof turns_add_up(old self, self, owners, status, trails, met)
-  var changed = met.into_filtered(key => has_changed(@stacks, trails, key))
+  proof turns_add_up(old self, self, owners, status, trails, changed_in_turn)
+  var changed = changed_in_turn.into_filtered(key => has_changed(@stacks, trails, key))
 
   // The keys that changed though no one turn changed them come last.
   if trails.any((_, trail) => trail.has_drifted()) {
@@ -37,27 +40,27 @@ fn Registry.set_statuses(edit self, owners: [Owner], status: Status) -> List<K> 
   changed
 }
 
-// Gives one of several owners a status, and adds the keys that it's the first to change to `met`.
-// It can't call `set_status`, since a trail also needs the handovers that leave an equal value, and
-// listing those would slow down every `suspend` and `resume`.
+// Gives one of several owners a status, and lists the keys that it's the first to change. It can't
+// call `set_status`, since a trail also needs the handovers that leave an equal value, and listing
+// those would slow down every `suspend` and `resume`.
 fn Registry.take_turn(
   edit self,
   owner: Owner,
   status: Status,
   edit trails: Trails,
-  edit met: List<K>,
+  edit changed_in_turn: List<K>,
 ) fails UnknownOwner {
-  proved require are_trails(@stacks, trails, met)
+  proved require are_trails(@stacks, trails, changed_in_turn)
 
   claim never panics
   claim fails == ((old self).status(owner) is none)
   claim if succeeds { @differs_only_in_status(old self, owner, status) }
   claim @has_new_keys(old self, owner, (old self).keys_of(owner))
   claim identical(@owner_order(), (old self).owner_order())
-  claim are_trails(@stacks, trails, met)
+  claim are_trails(@stacks, trails, changed_in_turn)
   claim have_same_starts(old @stacks, old trails, @stacks, trails)
   claim if succeeds {
-    identical(met, with_keys(old met, (old self).changes_by(owner, status)))
+    identical(changed_in_turn, with_keys(old changed_in_turn, (old self).changes_by(owner, status)))
   }
 
   edit registration = @registrations.get(owner) else fail UnknownOwner {}
@@ -65,19 +68,22 @@ fn Registry.take_turn(
   for at, key in registration.keys {
     invariant has_no_empty_stack(@stacks)
     invariant has_switched(old @stacks, @stacks, owner, status, registration.keys[..at])
-    invariant are_trails(@stacks, trails, met)
+    invariant are_trails(@stacks, trails, changed_in_turn)
     invariant have_same_starts(old @stacks, old trails, @stacks, trails)
     invariant identical(
-      met,
-      with_keys(old met, (old self).changes_among(registration.keys[..at], owner, status)),
+      changed_in_turn,
+      with_keys(
+        old changed_in_turn,
+        (old self).changes_among(registration.keys[..at], owner, status),
+      ),
     )
 
     proof occurs_once(registration.keys, at)
     prove identical(ranking_in(@stacks, key), (old self).ranking(key))
     prove places_held(ranking_in(@stacks, key), owner) == 1
     proof owners_are_distinct(old self, key)
-    proof changing_next(old self, old met, registration.keys, at, owner, status)
-    switch_and_follow(edit @stacks, owner, status, key, edit trails, edit met)
+    proof changing_next(old self, old changed_in_turn, registration.keys, at, owner, status)
+    switch_and_follow(edit @stacks, owner, status, key, edit trails, edit changed_in_turn)
   }
 
   proof switching_keeps_claims(old self, @stacks, owner, status)
@@ -90,11 +96,11 @@ fn switch_and_follow<Owner: Key + Owned, K: Key + Copy + Owned, Value: Equal + O
   status: Status,
   key: K,
   edit trails: Trails,
-  edit met: List<K>,
+  edit changed_in_turn: List<K>,
 ) {
   proved require places_held(ranking_in(stacks, key), owner) == 1
   proved require has_distinct_owners(ranking_in(stacks, key))
-  proved require are_trails(stacks, trails, met)
+  proved require are_trails(stacks, trails, changed_in_turn)
 
   spec before = ranking_in(old stacks, key)
   spec after = with_suspended(before, owner, status == :suspended)
@@ -102,18 +108,22 @@ fn switch_and_follow<Owner: Key + Owned, K: Key + Copy + Owned, Value: Equal + O
   claim never panics
   claim stacks.has(key) and identical(ranking_in(stacks, key), after)
   claim differ_only_at(old stacks, stacks, key)
-  claim are_trails(stacks, trails, met)
+  claim are_trails(stacks, trails, changed_in_turn)
   claim have_same_starts(old stacks, old trails, stacks, trails)
   claim identical(
-    met,
-    if shows_change(before, after) and not (old met).has(key) { old met + [key] } else { old met },
+    changed_in_turn,
+    if shows_change(before, after) and not (old changed_in_turn).has(key) {
+      old changed_in_turn + [key]
+    } else {
+      old changed_in_turn
+    },
   )
 
   proof handover_shows_change(before, after)
   (slot, handover) = switch_entry(edit stacks, owner, status, key)
   if handover is some(made) {
     edit trail = trails.get_or_insert(slot, Trail { first_winner: made.from })
-    if trail.follow(stacks.value_at(slot), made) { met.push(key) }
+    if trail.follow(stacks.value_at(slot), made) { changed_in_turn.push(key) }
   }
 
   prove every other: K {
@@ -131,10 +141,10 @@ fn switch_and_follow<Owner: Key + Owned, K: Key + Copy + Owned, Value: Equal + O
 // saves searching the stack again, past all those that are suspended.
 data Trail {
   first_winner: Int,
-  // Whether the visible value differs from the first winner's.
+  // Whether the visible value now differs from the first winner's.
   is_changed: Bool = false,
-  // Whether any one handover has changed the visible value.
-  is_met: Bool = false,
+  // Whether any one owner's turn has changed the visible value.
+  was_changed_in_turn: Bool = false,
 }
 
 // Follows the key to its next winner. Returns whether this is the first handover to change the
@@ -145,16 +155,16 @@ fn Trail.follow<Owner: Key + Owned, Value: Equal + Owned>(
   handover: Handover,
 ) -> Bool {
   @is_changed = stack.is_changed_by(Handover { from: @first_winner, to: handover.to })
-  if @is_met { return false }
-  @is_met = stack.is_changed_by(handover)
-  @is_met
+  if @was_changed_in_turn { return false }
+  @was_changed_in_turn = stack.is_changed_by(handover)
+  @was_changed_in_turn
 }
 
 // If `==` has a tolerance, handovers that aren't changes can add up to one.
-fn Trail.has_drifted(self) -> Bool { @is_changed and not @is_met }
+fn Trail.has_drifted(self) -> Bool { @is_changed and not @was_changed_in_turn }
 
-// Each trail is filed under its key's position among the stacks, which saves copying the key. No
-// position changes while owners are suspended or resumed.
+// Each trail is filed under its key's slot among the stacks, which saves copying the key. No slot
+// changes while owners are suspended or resumed.
 type Trails = Map<Int, Trail>
 
 // Returns none if the key hasn't changed hands.

@@ -288,7 +288,7 @@ pub fn Registry.resume(edit self, owner: Owner) -> List<K> fails UnknownOwner {
 }
 
 // Suspends each of these owners in turn, or else fails and changes nothing. Returns the keys whose
-// visible value changed, each where it's first met in the lists that `suspend` would have returned.
+// visible value changed, each where it first comes in the lists that `suspend` would have returned.
 // Any that only changed over several steps come last, as they're first met in the owners' bundles.
 // A key that ends up with the value that it began with hasn't changed.
 pub fn Registry.suspend_all(edit self, owners: [Owner]) -> List<K> fails UnknownOwner {
@@ -301,7 +301,7 @@ pub fn Registry.suspend_all(edit self, owners: [Owner]) -> List<K> fails Unknown
 }
 
 // Resumes each of these owners in turn, or else fails and changes nothing. Returns the keys whose
-// visible value changed, each where it's first met in the lists that `resume` would have returned.
+// visible value changed, each where it first comes in the lists that `resume` would have returned.
 // Any that only changed over several steps come last, as they're first met in the owners' bundles.
 // A key that ends up with the value that it began with hasn't changed.
 pub fn Registry.resume_all(edit self, owners: [Owner]) -> List<K> fails UnknownOwner {

@@ -43,15 +43,17 @@ internal proof fn taking_a_turn<Owner: Key + Copy + Owned, K: Key + Copy + Owned
 }
 
 // If `==` is transitive, a key that has changed in the end was changed in some owner's turn.
-internal proof fn changes_are_met<Owner: Key + Copy + Owned, K: Key + Copy + Owned, Value: Equal + Owned>(
+internal proof fn some_turn_changes<Owner: Key + Copy + Owned, K: Key + Copy + Owned, Value: Equal + Owned>(
   start: Registry<Owner, K, Value>,
   owners: [Owner],
   status: Status,
   key: K,
 ) {
-  spec is_met = start.changes_in_turn(owners, status).has(key)
+  spec was_changed_in_turn = start.changes_in_turn(owners, status).has(key)
 
-  claim if shows_change(start.ranking(key), start.ranking_when(owners, status, key)) { is_met }
+  claim if shows_change(start.ranking(key), start.ranking_when(owners, status, key)) {
+    was_changed_in_turn
+  }
 
   last = owners.last() else {
     prove identical(start.ranking_when(owners, status, key), start.ranking(key))
@@ -59,13 +61,13 @@ internal proof fn changes_are_met<Owner: Key + Copy + Owned, K: Key + Copy + Own
   }
 
   earlier = owners[..owners.size - 1]
-  changes_are_met(start, earlier, status, key)
+  some_turn_changes(start, earlier, status, key)
   suspending_one_more(start.ranking(key), earlier, last, status == :suspended)
 
   spec is_changed =
     shows_change(start.ranking_when(earlier, status, key), start.ranking_when(owners, status, key))
   prove if is_changed { start.keys_of(last).has(key) }
-  prove is_met == (start.changes_in_turn(earlier, status).has(key) or is_changed)
+  prove was_changed_in_turn == (start.changes_in_turn(earlier, status).has(key) or is_changed)
 }
 
 proof fn owners_are_distinct<Owner: Key + Copy + Owned, K: Key + Copy + Owned, Value: Equal + Owned>(
@@ -135,7 +137,7 @@ proof fn switching_one_key<Owner: Key + Copy + Owned, K: Key + Copy + Owned, Val
 
 proof fn changing_next<Owner: Key + Copy + Owned, K: Key + Copy + Owned, Value: Equal + Owned>(
   registry: Registry<Owner, K, Value>,
-  met: [K],
+  changed_in_turn: [K],
   keys: [K],
   at: Int,
   owner: Owner,
@@ -143,12 +145,12 @@ proof fn changing_next<Owner: Key + Copy + Owned, K: Key + Copy + Owned, Value: 
 ) {
   require 0 <= at < keys.size
 
-  spec so_far = with_keys(met, registry.changes_among(keys[..at], owner, status))
+  spec so_far = with_keys(changed_in_turn, registry.changes_among(keys[..at], owner, status))
   spec ranking = registry.ranking(keys[at])
   spec is_change = shows_change(ranking, with_suspended(ranking, owner, status == :suspended))
 
   claim identical(
-    with_keys(met, registry.changes_among(keys[..at + 1], owner, status)),
+    with_keys(changed_in_turn, registry.changes_among(keys[..at + 1], owner, status)),
     if is_change and not so_far.has(keys[at]) { so_far + [keys[at]] } else { so_far },
   )
 }
@@ -179,16 +181,16 @@ proof fn trail_tells_change<Owner: Key + Copy + Owned, K: Key + Copy + Owned, Va
   owners: [Owner],
   status: Status,
   trails: Trails,
-  met: [K],
+  changed_in_turn: [K],
   key: K,
 ) {
   require after.differs_only_in_statuses(start, owners, status)
-  require are_trails(after.stacks, trails, met) and after.began_as(start, trails)
+  require are_trails(after.stacks, trails, changed_in_turn) and after.began_as(start, trails)
 
   spec is_changed = shows_change(start.ranking(key), after.ranking(key))
 
   claim has_changed(after.stacks, trails, key) == is_changed
-  claim has_drifted(after.stacks, trails, key) == (is_changed and not met.has(key))
+  claim has_drifted(after.stacks, trails, key) == (is_changed and not changed_in_turn.has(key))
   claim if is_changed { start.keys_of_all(owners).has(key) }
 
   owners_are_distinct(start, key)
@@ -202,20 +204,20 @@ proof fn trail_tells_change<Owner: Key + Copy + Owned, K: Key + Copy + Owned, Va
   }
 }
 
-// The keys that were met and are still changed, and then those that drifted, are just the changes.
+// The keys that a turn changed and that still differ, and then those that drifted, are the changes.
 proof fn turns_add_up<Owner: Key + Copy + Owned, K: Key + Copy + Owned, Value: Equal + Owned>(
   start: Registry<Owner, K, Value>,
   after: Registry<Owner, K, Value>,
   owners: [Owner],
   status: Status,
   trails: Trails,
-  met: [K],
+  changed_in_turn: [K],
 ) {
   require after.differs_only_in_statuses(start, owners, status)
-  require are_trails(after.stacks, trails, met) and after.began_as(start, trails)
-  require identical(met, without_repeats(start.changes_in_turn(owners, status)))
+  require are_trails(after.stacks, trails, changed_in_turn) and after.began_as(start, trails)
+  require identical(changed_in_turn, without_repeats(start.changes_in_turn(owners, status)))
 
-  spec kept = met.filter(key => has_changed(after.stacks, trails, key))
+  spec kept = changed_in_turn.filter(key => has_changed(after.stacks, trails, key))
   spec drifted = without_repeats(after.drifted_among(after.keys_of_all(owners), trails))
 
   claim lists_switches(kept + drifted, owners, status, start, after)
@@ -230,7 +232,7 @@ proof fn turns_add_up<Owner: Key + Copy + Owned, K: Key + Copy + Owned, Value: E
         == (has_changed(after.stacks, trails, key) and not turns.has(key))
       and if has_changed(after.stacks, trails, key) { offered.has(key) }
   } by {
-    trail_tells_change(start, after, owners, status, trails, met, key)
+    trail_tells_change(start, after, owners, status, trails, changed_in_turn, key)
   }
 
   filtering_joined(
@@ -270,10 +272,10 @@ internal proof fn filtering_joined<K: Equal>(
   }
 }
 
-// Each key that hasn't been met yet goes at the end.
-spec fn with_keys<K: Equal>(met: [K], keys: [K]) -> [K] {
-  last = keys.last() else return met
-  earlier = with_keys(met, keys[..keys.size - 1])
+// Each key that isn't listed yet goes at the end.
+spec fn with_keys<K: Equal>(listed: [K], keys: [K]) -> [K] {
+  last = keys.last() else return listed
+  earlier = with_keys(listed, keys[..keys.size - 1])
   if earlier.has(last) { earlier } else { earlier + [last] }
 }
 

@@ -39,7 +39,7 @@ pub spec fn Registry.changes_in_turn(self, owners: [Owner], status: Status) -> [
 }
 
 // Whether a list has exactly the keys whose visible value differs between two registries, each
-// once, and where it's first met as the owners take their turns, or failing that in their bundles.
+// once, and where a turn first changes it, or failing that where it's first met in the bundles.
 pub spec fn lists_switches<Owner: Key + Copy + Owned, K: Key + Copy + Owned, Value: Equal + Owned>(
   changed: [K],
   owners: [Owner],
@@ -93,22 +93,22 @@ spec fn trail_in<K: Key, V>(stacks: Map<K, V>, trails: Trails, key: K) -> Trail?
   if slot >= 0 { trails.get(slot) } else { none }
 }
 
-// Whether each trail is up to date, and says truly whether its key has been met.
+// Whether each trail is up to date, and says truly whether a turn has changed its key.
 spec fn are_trails<Owner: Key + Owned, K: Key, Value: Equal + Owned>(
   stacks: Map<K, Stack<Owner, Value>>,
   trails: Trails,
-  met: [K],
+  changed_in_turn: [K],
 ) -> Bool {
   every key: K {
     if trail_in(stacks, trails, key) is some(trail) {
-      trail.is_met == met.has(key)
+      trail.was_changed_in_turn == changed_in_turn.has(key)
         and trail.is_changed == changes_value(
           ranking_in(stacks, key),
           trail.first_winner,
           winning_place(ranking_in(stacks, key)),
         )
     } else {
-      not met.has(key)
+      not changed_in_turn.has(key)
     }
   }
 }

@@ -33,12 +33,12 @@ pub fn Stack.winner(self) -> read Contender<Owner, Value>? {
     rival.is_suspended or (result is some(winner) and winner.priority >= rival.priority)
   }
 
-  @contenders.first_where(contender => not contender.is_suspended)
+  @contenders[try find_active(@contenders)]
 }
 
 // Returns every contender but the winner, strongest first.
 pub fn Stack.hidden<Owner: Copy, Value: Copy>(self) -> List<Contender<Owner, Value>> {
-  at = @contenders.find_where(contender => not contender.is_suspended) else return @contenders
+  at = find_active(@contenders) else return @contenders
   @contenders[..at] + @contenders[at + 1..]
 }
 
@@ -76,11 +76,12 @@ internal fn Stack.put<Owner: Copy, Value>(
   claim @contenders.size > 0
   claim result == shows_replacement(old @contenders, @contenders, owner)
 
-  // If the owner was winning, this holds the value that the key showed.
+  // A winner that is replaced leaves the stack, so no handover can name it, and it's held here to
+  // be compared. Leaving it in place until then would make a full list grow.
   var old_winner: Contender<Owner, Value>? = none
   if @position(contender.owner) is some(place) {
     proof leaves_from(@contenders, place)
-    was_winning = @contenders.find_where(other => not other.is_suspended) == place
+    was_winning = find_active(@contenders) == place
     replaced = @contenders.remove(place)
     if was_winning { old_winner = replaced }
   }
@@ -90,12 +91,7 @@ internal fn Stack.put<Owner: Copy, Value>(
   at = @place_for(contender, roster)
   proof placed_at(others, contender, roster.order(), at)
   @contenders.insert(at, contender)
-  if old_winner is some(was) {
-    winner = @winner() else return true
-    return winner.value != was.value
-  }
-
-  not @contenders[at].is_suspended and @makes_a_difference(at)
+  if old_winner is some(was) { differs(@winner(), was) } else { @makes_a_difference(at) }
 }
 
 // Returns the position just below all those that outrank a contender.
@@ -135,7 +131,7 @@ pub fn Stack.remove(edit self, at: Int) -> Bool {
   }
 
   proof leaves_from(@contenders, at)
-  is_change = not @contenders[at].is_suspended and @makes_a_difference(at)
+  is_change = @makes_a_difference(at)
   @peak = max(@peak, @contenders.size)
   _ = @contenders.remove(at)
 
@@ -167,33 +163,49 @@ pub fn Stack.set_suspended(edit self, at: Int, is_suspended: Bool) -> Handover? 
 
   if @contenders[at].is_suspended == is_suspended { return none }
   @contenders[at].is_suspended = is_suspended
-  if @contenders[..at].any(above => not above.is_suspended) { return none }
-  below = @contenders[at + 1..]
-  runner_up = at + 1 + (below.find_where(other => not other.is_suspended) else below.size)
-  if is_suspended {
-    Handover { from: at, to: runner_up }
-  } else {
-    Handover { from: runner_up, to: at }
-  }
+  handover = try @handover_from(at)
+  if is_suspended { handover } else { Handover { from: handover.to, to: handover.from } }
 }
 
-// Whether a handover changes the visible value. Nobody moves when an owner is suspended or resumed,
-// so the old winner can still be found, which saves copying its value.
-pub fn Stack.is_changed_by(self, handover: Handover) -> Bool {
+// Whether a handover changes the visible value. Both winners are still in the stack, which saves
+// copying the value from before a change.
+pub inline fn Stack.is_changed_by(self, handover: Handover) -> Bool {
   claim result == changes_value(@contenders, handover.from, handover.to)
 
   if handover.from == handover.to { return false }
   was = @contenders.get(handover.from) else return true
-  now = @contenders.get(handover.to) else return true
-  now.value != was.value
+  differs(@contenders.get(handover.to), was)
 }
 
-// Whether the key shows one value when the contender at this position takes part, and another or
-// none when it doesn't. Asking this saves copying the value from before a change.
-fn Stack.makes_a_difference(self, at: Int) -> Bool {
+// Whether the key would show another value, or none, without the contender at this position. So
+// it's asked just after a contender comes, and just before one goes.
+inline fn Stack.makes_a_difference(self, at: Int) -> Bool {
   require 0 <= at < @contenders.size
 
-  if @contenders[..at].any(above => not above.is_suspended) { return false }
-  runner_up = @contenders[at + 1..].first_where(below => not below.is_suspended) else return true
-  runner_up.value != @contenders[at].value
+  if @contenders[at].is_suspended { return false }
+  @handover_from(at) is some(handover) and @is_changed_by(handover)
+}
+
+// Returns the handover from the contender at this position to the next active one. Returns none if
+// an active one ranks above it, so that it has nothing to hand over.
+inline fn Stack.handover_from(self, at: Int) -> Handover? {
+  require 0 <= at < @contenders.size
+
+  if find_active(@contenders[..at]) is not none { return none }
+  below = @contenders[at + 1..]
+  Handover { from: at, to: at + 1 + (find_active(below) else below.size) }
+}
+
+// Returns the position of the first contender that isn't suspended.
+inline fn find_active<Owner, Value>(contenders: [Contender<Owner, Value>]) -> Int? {
+  contenders.find_where(contender => not contender.is_suspended)
+}
+
+// Whether a key's new winner, or its lack of one, shows something other than the old winner did.
+inline fn differs<Owner, Value: Equal>(
+  now: read Contender<Owner, Value>?,
+  was: Contender<Owner, Value>,
+) -> Bool {
+  winner = now else return true
+  winner.value != was.value
 }

@@ -16,45 +16,52 @@ inline fn locate<Owner: Key + Owned, K: Key, Value: Equal + Owned>(
 }
 
 // Puts each of an owner's entries in its key's stack, in place of any that the owner had there.
-// Returns the keys whose visible value changed.
-fn put_entries<Owner: Key + Copy + Owned, K: Key + Copy + Owned, Value: Equal + Owned>(
+// Returns the bundle's keys, and then those of them whose visible value changed.
+inline fn put_entries<Owner: Key + Copy + Owned, K: Key + Copy + Owned, Value: Equal + Owned>(
   edit stacks: Map<K, Stack<Owner, Value>>,
   roster: Roster<Owner>,
   owner: Owner,
   status: Status,
   take bundle: List<Entry<K, Value>>,
-) -> List<K> {
+  is_newcomer: Bool,
+) -> (List<K>, List<K>) {
   proved require has_distinct_keys(bundle) and has_no_empty_stack(stacks)
-  proved require every key: K { can_place(roster.order(), ranking_in(stacks, key), owner) }
+  proved require every key: K {
+    can_place(roster.order(), ranking_in(stacks, key), owner, is_newcomer)
+  }
 
-  spec keys = keys_in(old bundle)
+  spec all = keys_in(old bundle)
 
   claim never panics
-  claim lists_replacements_in(result, owner, keys, old stacks, stacks)
+  claim identical(result.0, all)
+  claim lists_replacements_in(result.1, owner, all, old stacks, stacks)
   claim has_no_empty_stack(stacks)
-  claim has_no_repeats(result) and keeps_order(result, keys)
-  claim has_put(old stacks, stacks, roster.order(), owner, status, old bundle, keys)
+  claim has_no_repeats(result.1) and keeps_order(result.1, all)
+  claim has_put(old stacks, stacks, roster.order(), owner, status, old bundle, all)
 
-  var changed = List<K>()
+  var keys = List<K>(), changed = List<K>()
+  keys.reserve(bundle.size)
   for at, entry in take bundle {
-    invariant lists_replacements_in(changed, owner, keys[..at], old stacks, stacks)
+    invariant identical(keys, all[..at])
+    invariant lists_replacements_in(changed, owner, all[..at], old stacks, stacks)
     invariant has_no_empty_stack(stacks)
-    invariant has_no_repeats(changed) and keeps_order(changed, keys[..at])
-    invariant has_put(old stacks, stacks, roster.order(), owner, status, old bundle, keys[..at])
+    invariant has_no_repeats(changed) and keeps_order(changed, all[..at])
+    invariant has_put(old stacks, stacks, roster.order(), owner, status, old bundle, all[..at])
 
     Entry { key, value, priority, is_exclusive } = take entry
-    prove not keys[..at].has(key) and identical(keys[..at + 1], keys[..at] + [key])
-    proof order_extends(changed, keys[..at], key)
+    prove not all[..at].has(key) and identical(all[..at + 1], all[..at] + [key])
+    proof order_extends(changed, all[..at], key)
     prove identical(ranking_in(stacks, key), ranking_in(old stacks, key))
     is_suspended = status == :suspended
     contender = Contender { owner, value, priority, is_exclusive, is_suspended }
     prove identical(offer_in(old bundle, key, owner, status), some(contender))
     spec before = stacks
-    if stacks.get_or_insert(key, Stack()).put(contender, roster) { changed.push(key) }
-    prove differ_only_at(before, stacks, keys[at])
+    if stacks.get_or_insert(key, Stack()).put(contender, roster, is_newcomer) { changed.push(key) }
+    prove differ_only_at(before, stacks, all[at])
+    keys.push(key)
   }
 
-  changed
+  (keys, changed)
 }
 
 // Takes an owner out of the stacks of these keys. Returns those whose visible value changed.

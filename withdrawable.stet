@@ -14,11 +14,12 @@ must only panic explicitly
 
 import ./roster { Roster }
 import ./stack {
-  Handover, Stack, arriving_keeps_order, can_place, changes_value, handover_shows_change,
-  has_distinct_owners, is_in_order, is_marked, latest_is_placed, leaving_keeps_marks,
-  leaving_keeps_order, places_held, placing_adds, shown, shows_change, shows_replacement,
-  single_places_are_distinct, suspending_keeps_order, suspending_one_more, winning_place,
-  with_all_suspended, with_latest, with_placed, with_suspended, withdrawing_keeps_order, without,
+  Handover, Stack, arriving_keeps_order, arriving_moves_nobody, can_place, changes_value,
+  handover_shows_change, has_distinct_owners, is_in_order, is_marked, latest_is_placed,
+  leaving_keeps_marks, leaving_keeps_order, places_held, placing_adds, shown, shows_change,
+  shows_replacement, single_places_are_distinct, suspending_keeps_order, suspending_one_more,
+  winning_place, with_all_suspended, with_latest, with_placed, with_suspended,
+  withdrawing_keeps_order, without,
 }
 
 // One owner's value for a key.
@@ -135,49 +136,11 @@ pub fn Registry.register(
   if @registrations.has(owner) { fail :already_registered }
   if @refusal(owner, bundle) is some(refusal) { fail refusal }
 
-  prove every entry in bundle { has_room_for(@ranking(entry.key), entry) }
-  var keys = List<K>(), changed = List<K>()
-  for at, entry in take bundle {
-    invariant lists_changes_in(changed, old @stacks, @stacks)
-    invariant has_no_empty_stack(@stacks)
-    invariant has_no_repeats(changed) and keeps_order(changed, keys)
-    invariant has_no_repeats(keys)
-    invariant every key: K { respects_claims(ranking_in(@stacks, key)) }
-    invariant identical(keys, (old bundle)[..at].map(done => done.key))
-    invariant every key: K {
-      identical(
-        ranking_in(@stacks, key),
-        with_bundle((old self).ranking(key), key, owner, (old bundle)[..at]),
-      )
-    }
-
-    Entry { key, value, priority, is_exclusive } = take entry
-    prove not keys.has(key)
-    proof order_extends(changed, keys, key)
-    contender = Contender { owner, value, priority, is_exclusive }
-    prove identical(ranking_in(@stacks, key), (old self).ranking(key))
-    proof room_respects_claims((old self).ranking(key), (old bundle)[at], owner)
-    spec before = @stacks
-    if @stacks.get_or_insert(key, Stack()).add(contender) { changed.push(key) }
-    prove differ_only_at(before, @stacks, key)
-    keys.push(key)
-  }
-
-  prove every key: K { keys.count_of(key) == entries_for(old bundle, key) }
-  prove every key: K {
-    is_in_order((old self).owner_order() + [owner], ranking_in(@stacks, key))
-  } by {
-    registering_keeps_order(
-      (old self).owner_order(),
-      (old self).ranking(key),
-      key,
-      owner,
-      old bundle,
-    )
-  }
-
-  proof registering_keeps_marks(old self, @stacks, owner, old bundle)
   @roster.add(owner)
+  proof distinct_keys_occur_once(bundle)
+  proof newcomer_can_be_placed(old self, owner)
+  (keys, changed) = put_entries(edit @stacks, @roster, owner, :active, bundle, is_newcomer: true)
+  proof registering_keeps_claims(old self, @stacks, owner, old bundle)
   @registrations.put(owner, Registration { keys, status: :active })
   changed
 }
@@ -209,17 +172,20 @@ pub fn Registry.replace(edit self, owner: Owner, take bundle: List<Entry<K, Valu
   if @refusal(owner, bundle) is some(refusal) { fail refusal }
 
   status = registration.status
-  keys = bundle.map(entry => entry.key)
+  proof distinct_keys_occur_once(bundle)
+  prove every key: K {
+    can_place(@roster.order(), ranking_in(@stacks, key), owner, false)
+  }
+
+  var (keys, changed) =
+    put_entries(edit @stacks, @roster, owner, status, bundle, is_newcomer: false)
+
   kept = Set.of(keys)
   dropped = registration.keys.filter(key => not kept.has(key))
-
-  prove identical(dropped, missing_from(keys, @keys_of(owner))) by {
+  prove identical(dropped, missing_from(keys, (old self).keys_of(owner))) by {
     filter_same(registration.keys, key => not kept.has(key), key => not keys.has(key))
   }
 
-  proof distinct_keys_occur_once(bundle)
-  prove every key: K { can_place(@roster.order(), ranking_in(@stacks, key), owner) }
-  var changed = put_entries(edit @stacks, @roster, owner, status, bundle)
   spec halfway = @stacks
   proof dropped_are_still_held(old self, halfway, owner, status, old bundle)
   uncovered = remove_entries(edit @stacks, owner, dropped)

@@ -74,13 +74,20 @@ pub spec fn with_placed<Owner: Equal, Value>(
   above + [placed] + below
 }
 
-// Whether the order settles where an owner's contender goes.
+// Whether the order settles where an owner's contender goes. A newcomer has to be the latest owner,
+// and have no contender yet.
 pub spec fn can_place<Owner: Equal, Value>(
   order: [Owner],
   ranking: [Contender<Owner, Value>],
   owner: Owner,
+  is_newcomer: Bool,
 ) -> Bool {
-  order.has(owner) and is_in_order(order, ranking) and places_held(ranking, owner) <= 1
+  order.has(owner)
+    and is_in_order(order, ranking)
+    and places_held(ranking, owner) <= 1
+    and if is_newcomer {
+      places_held(ranking, owner) == 0 and position_in(order, owner) == order.size - 1
+    }
 }
 
 // Whether just those above a position outrank a contender.
@@ -229,18 +236,6 @@ pub spec fn has_distinct_owners<Owner: Equal, Value>(ranking: [Contender<Owner, 
   every i, lower in ranking {
     every j in 0..i { ranking[j].owner != lower.owner }
   }
-}
-
-// Splitting a ranking by priority is the same as cutting it where the priorities cross that level.
-proof fn splits_at<Owner, Value>(ranking: [Contender<Owner, Value>], at: Int, priority: Int) {
-  require 0 <= at <= ranking.size
-  require every above in ranking[..at] { above.priority > priority }
-  require every below in ranking[at..] { below.priority <= priority }
-
-  claim identical(ranking.filter(other => other.priority > priority), ranking[..at])
-  claim identical(ranking.filter(other => other.priority <= priority), ranking[at..])
-
-  filter_none(ranking[at..], other => other.priority > priority)
 }
 
 // Filtering out an owner that holds one place is the same as removing that place.

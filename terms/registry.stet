@@ -404,24 +404,6 @@ spec fn differ_only_at<Owner: Key + Owned, K: Key, Value: Equal + Owned>(
   }
 }
 
-// An entry that there is room for shares its key with no exclusive claim.
-proof fn room_respects_claims<Owner: Equal, K, Value>(
-  ranking: [Contender<Owner, Value>],
-  entry: Entry<K, Value>,
-  owner: Owner,
-) {
-  require has_room_for(ranking, entry)
-
-  spec latest = Contender {
-    owner,
-    value: entry.value,
-    priority: entry.priority,
-    is_exclusive: entry.is_exclusive,
-  }
-
-  claim respects_claims(with_latest(ranking, latest))
-}
-
 proof fn meeting_next<K: Equal>(done: [K], keys: [K], at: Int) {
   require 0 <= at < keys.size
 

@@ -95,7 +95,8 @@ inline fn Stack.place_for<Owner: Copy, Value>(
   claim never panics
   claim is_place_for(@contenders, contender, roster.order(), result)
 
-  proof unfold is_in_order(roster.order(), @contenders)
+  // This keeps the search short for an importer's own types.
+  proof outrankers_come_first(@contenders, contender, roster.order(), is_newcomer)
   @contenders.partition_point(other => if other.priority == contender.priority {
     not is_newcomer and roster.is_later(other.owner, contender.owner)
   } else {

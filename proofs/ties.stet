@@ -1,6 +1,28 @@
 // The lemmas behind the rule that a ranking follows the order of the owners, whatever the change.
 part of stack
 
+// Those that outrank a contender stand above all the rest, so a binary search finds its place.
+proof fn outrankers_come_first<Owner: Equal, Value>(
+  ranking: [Contender<Owner, Value>],
+  placed: Contender<Owner, Value>,
+  order: [Owner],
+  is_newcomer: Bool,
+) {
+  require can_place(order, ranking, placed.owner, is_newcomer)
+
+  claim every other in ranking {
+    order.has(other.owner) and not (is_newcomer and comes_after(order, other.owner, placed.owner))
+  }
+
+  claim every i, lower in ranking {
+    every j in 0..i {
+      if outranks(order, lower, placed) { outranks(order, ranking[j], placed) }
+    }
+  }
+
+  unfold is_in_order(order, ranking)
+}
+
 pub proof fn placed_at<Owner: Equal, Value>(
   ranking: [Contender<Owner, Value>],
   placed: Contender<Owner, Value>,

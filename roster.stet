@@ -1,6 +1,6 @@
 // The registered owners, earliest first.
 
-part terms/links
+part terms/roster, proofs/roster
 
 // The owners are linked to their neighbors, so that one can leave without touching the rest. They
 // are numbered too, so that two can be compared without following the links.

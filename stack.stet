@@ -1,6 +1,6 @@
 // The contenders for one key.
 
-part terms/ranking, proofs/ties
+part terms/stack, proofs/stack
 
 import ./roster { Roster, comes_after, position_in }
 

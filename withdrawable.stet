@@ -5,7 +5,8 @@
 pub module
 
 part refusals, entries, safe_mode
-part terms/registry, terms/switching, proofs/bundles, proofs/switching
+part terms/keys, terms/registry, terms/safe_mode
+part proofs/keys, proofs/registry, proofs/safe_mode
 
 // A panic partway through a change would leave a bundle half applied. The lookups that rely on
 // Registry's claims panic explicitly, or else an importer's release would have to prove those

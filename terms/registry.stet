@@ -59,14 +59,6 @@ pub spec fn lists_replacements<Owner: Key + Copy + Owned, K: Key + Copy + Owned,
     and keeps_order(changed, keys + missing_from(keys, before.keys_of(owner)))
 }
 
-// The old keys that aren't among the new ones.
-spec fn missing_from<K: Equal>(keys: [K], old_keys: [K]) -> [K] {
-  claim every key: K { result.has(key) == (old_keys.has(key) and not keys.has(key)) }
-  claim if has_no_repeats(old_keys) { has_no_repeats(result) }
-
-  old_keys.filter(key => not keys.has(key))
-}
-
 // Whether a list has exactly the keys that have changed among those replaced so far.
 spec fn lists_replacements_in<Owner: Key + Owned, K: Key, Value: Equal + Owned>(
   changed: [K],
@@ -119,6 +111,39 @@ spec fn has_left<Owner: Key + Owned, K: Key, Value: Equal + Owned>(
   }
 }
 
+// Whether an owner has a status in the stacks of these keys, and the others are as they were.
+spec fn has_switched<Owner: Key + Owned, K: Key, Value: Equal + Owned>(
+  before: Map<K, Stack<Owner, Value>>,
+  after: Map<K, Stack<Owner, Value>>,
+  owner: Owner,
+  status: Status,
+  keys: [K],
+) -> Bool {
+  every key: K {
+    identical(
+      ranking_in(after, key),
+      if keys.has(key) {
+        with_suspended(ranking_in(before, key), owner, status == :suspended)
+      } else {
+        ranking_in(before, key)
+      },
+    )
+  }
+}
+
+spec fn differ_only_at<Owner: Key + Owned, K: Key, Value: Equal + Owned>(
+  before: Map<K, Stack<Owner, Value>>,
+  after: Map<K, Stack<Owner, Value>>,
+  key: K,
+) -> Bool {
+  every other: K {
+    if other != key {
+      after.has(other) == before.has(other)
+        and identical(ranking_in(after, other), ranking_in(before, other))
+    }
+  }
+}
+
 // The keys of an owner's bundle, in the bundle's order.
 pub spec fn Registry.keys_of(self, owner: Owner) -> [K] {
   if @registrations.get(owner) is some(registration) { registration.keys } else { [] }
@@ -148,15 +173,6 @@ pub spec fn Registry.has_new_keys(
 
 pub spec fn keys_in<K, Value>(bundle: [Entry<K, Value>]) -> [K] { bundle.map(entry => entry.key) }
 
-// Whether a list has only some of these keys, in their order.
-spec fn keeps_order<K: Equal>(chosen: [K], keys: [K]) -> Bool {
-  identical(chosen, keys.filter(key => chosen.has(key)))
-}
-
-spec fn has_no_repeats<K: Equal>(keys: [K]) -> Bool {
-  every key: K { keys.count_of(key) <= 1 }
-}
-
 // The owners that are registered now, earliest registration first.
 pub spec fn Registry.owner_order(self) -> [Owner] { @roster.order() }
 
@@ -168,18 +184,6 @@ pub spec fn Registry.keys_of_all(self, owners: [Owner]) -> [K] {
 // The keys that show a value, in order.
 pub spec fn Registry.listing(self) -> [K] {
   without_repeats(@keys_of_all(@owner_order())).filter(key => shown(@ranking(key)) is not none)
-}
-
-// A set's keys, in its order.
-spec fn members<K: Key>(keys: Set<K>) -> [K] { keys.items().map(item => item.key) }
-
-// Each key stands where it's first met.
-pub spec fn without_repeats<K: Equal>(keys: [K]) -> [K] {
-  claim every key: K { result.has(key) == keys.has(key) }
-
-  last = keys.last() else return []
-  earlier = keys[..keys.size - 1]
-  if earlier.has(last) { without_repeats(earlier) } else { without_repeats(earlier) + [last] }
 }
 
 // Whether one owner now has this status, and all the others have the ones they had before.
@@ -370,86 +374,4 @@ pub spec fn with_offer<Owner: Equal, Value>(
 ) -> [Contender<Owner, Value>] {
   others = without(ranking, owner)
   if offer is some(placed) { with_placed(others, placed, order) } else { others }
-}
-
-proof fn occurs_once<K: Equal>(keys: [K], at: Int) {
-  require 0 <= at < keys.size and keys.count_of(keys[at]) <= 1
-
-  claim keys.count_of(keys[at]) == 1 and not keys[..at].has(keys[at])
-}
-
-// A list stays in order whether or not it takes the next key.
-proof fn order_extends<K: Equal>(chosen: [K], done: [K], next: K) {
-  require keeps_order(chosen, done) and not done.has(next)
-
-  claim not chosen.has(next)
-  claim keeps_order(chosen, done + [next]) and keeps_order(chosen + [next], done + [next])
-
-  filter_is(done, key => chosen.has(key))
-  filter_same(done, key => chosen.has(key), key => (chosen + [next]).has(key))
-  filter_join(done, [next], key => chosen.has(key))
-  filter_join(done, [next], key => (chosen + [next]).has(key))
-}
-
-spec fn differ_only_at<Owner: Key + Owned, K: Key, Value: Equal + Owned>(
-  before: Map<K, Stack<Owner, Value>>,
-  after: Map<K, Stack<Owner, Value>>,
-  key: K,
-) -> Bool {
-  every other: K {
-    if other != key {
-      after.has(other) == before.has(other)
-        and identical(ranking_in(after, other), ranking_in(before, other))
-    }
-  }
-}
-
-proof fn meeting_next<K: Equal>(done: [K], keys: [K], at: Int) {
-  require 0 <= at < keys.size
-
-  spec met = without_repeats(done + keys[..at])
-
-  claim identical(
-    without_repeats(done + keys[..at + 1]),
-    if met.has(keys[at]) { met } else { met + [keys[at]] },
-  )
-}
-
-proof fn meeting_next_wanted<K: Equal>(done: [K], keys: [K], at: Int, is_wanted: fn(K) -> Bool) {
-  require 0 <= at < keys.size
-
-  spec met = without_repeats((done + keys[..at]).filter(is_wanted))
-
-  claim identical(
-    without_repeats((done + keys[..at + 1]).filter(is_wanted)),
-    if is_wanted(keys[at]) and not met.has(keys[at]) { met + [keys[at]] } else { met },
-  )
-
-  prove identical(done + keys[..at + 1], done + keys[..at] + [keys[at]])
-  filter_join(done + keys[..at], [keys[at]], is_wanted)
-}
-
-proof fn filtering_members<Owner: Key + Copy + Owned, K: Key + Copy + Owned, Value: Equal + Owned>(
-  registry: Registry<Owner, K, Value>,
-  items: [MapEntry<K, ()>],
-) {
-  claim identical(
-    items.filter(item => shown(registry.ranking(item.key)) is not none).map(item => item.key),
-    items.map(item => item.key).filter(key => shown(registry.ranking(key)) is not none),
-  )
-}
-
-// A key that shows a value is in some registered owner's bundle, so the listing has it.
-proof fn lists_if_shown<Owner: Key + Copy + Owned, K: Key + Copy + Owned, Value: Equal + Owned>(
-  registry: Registry<Owner, K, Value>,
-  key: K,
-) {
-  claim registry.listing().has(key) == (shown(registry.ranking(key)) is not none)
-
-  if registry.ranking(key).first() is some(top) {
-    prove places_held(registry.ranking(key), top.owner) > 0
-    prove registry.keys_of(top.owner).has(key)
-    prove registry.owner_order().has(top.owner)
-    prove registry.keys_of_all(registry.owner_order()).has(key)
-  }
 }

@@ -1,6 +1,7 @@
-// The lemmas that show a registry's claims still hold once it has taken in a bundle, or let one go.
-// An importer that says `must not panic` proves them again for its own types. A search over every
-// key and owner at once gives up on some types, so the work is done for one key and one owner.
+// The lemmas that show a registry's claims still hold after each change, and those behind the calls
+// that read it. An importer that says `must not panic` proves them again for its own types. A
+// search over every key and owner at once gives up on some types, so the work is done for one of
+// each.
 part of withdrawable
 
 proof fn newcomer_can_be_placed<Owner: Key + Copy + Owned, K: Key + Copy + Owned, Value: Equal + Owned>(
@@ -164,29 +165,6 @@ proof fn dropping_shows_change<Owner: Equal, Value: Equal>(
   claim shows_replacement(ranking, others, owner) == shows_change(ranking, others)
 }
 
-proof fn reports_join<K: Equal>(first: [K], keys: [K], second: [K], more_keys: [K]) {
-  require has_no_repeats(first) and keeps_order(first, keys)
-  require has_no_repeats(second) and keeps_order(second, more_keys)
-  require every key: K { not (keys.has(key) and more_keys.has(key)) }
-
-  spec both = first + second
-
-  claim has_no_repeats(both) and keeps_order(both, keys + more_keys)
-  claim every key: K { both.has(key) == (first.has(key) or second.has(key)) }
-
-  prove every key: K {
-    if first.has(key) { keys.has(key) }
-  }
-
-  prove every key: K {
-    if second.has(key) { more_keys.has(key) }
-  }
-
-  filter_same(keys, key => first.has(key), key => both.has(key))
-  filter_same(more_keys, key => second.has(key), key => both.has(key))
-  filter_join(keys, more_keys, key => both.has(key))
-}
-
 proof fn replacing_keeps_claims<Owner: Key + Copy + Owned, K: Key + Copy + Owned, Value: Equal + Owned>(
   before: Registry<Owner, K, Value>,
   after: Map<K, Stack<Owner, Value>>,
@@ -312,6 +290,71 @@ proof fn withdrawing_one_key<Owner: Key + Copy + Owned, K: Key + Copy + Owned, V
   leaving_keeps_marks(before.ranking(key), owner, other, before.status(other) == :suspended)
 }
 
+proof fn owners_are_distinct<Owner: Key + Copy + Owned, K: Key + Copy + Owned, Value: Equal + Owned>(
+  registry: Registry<Owner, K, Value>,
+  key: K,
+) {
+  claim has_distinct_owners(registry.ranking(key))
+
+  single_places_are_distinct(registry.ranking(key))
+}
+
+// Giving an owner's contenders a status keeps the registry's claims.
+proof fn switching_keeps_claims<Owner: Key + Copy + Owned, K: Key + Copy + Owned, Value: Equal + Owned>(
+  before: Registry<Owner, K, Value>,
+  after: Map<K, Stack<Owner, Value>>,
+  owner: Owner,
+  status: Status,
+) {
+  require has_switched(before.stacks, after, owner, status, before.keys_of(owner))
+
+  claim every key: K {
+    identical(
+      ranking_in(after, key),
+      with_suspended(before.ranking(key), owner, status == :suspended),
+    )
+      and is_in_order(before.owner_order(), ranking_in(after, key))
+      and respects_claims(ranking_in(after, key))
+  } by {
+    // This keeps the search short for an importer's own types.
+    switching_one_key(before, owner, status, key, owner)
+  }
+
+  claim every other: Owner {
+    every key: K {
+      places_held(ranking_in(after, key), other) == before.keys_of(other).count_of(key)
+        and is_marked(
+          ranking_in(after, key),
+          other,
+          if other == owner { status == :suspended } else { before.status(other) == :suspended },
+        )
+    }
+  } by {
+    switching_one_key(before, owner, status, key, other)
+  }
+}
+
+proof fn switching_one_key<Owner: Key + Copy + Owned, K: Key + Copy + Owned, Value: Equal + Owned>(
+  before: Registry<Owner, K, Value>,
+  owner: Owner,
+  status: Status,
+  key: K,
+  other: Owner,
+) {
+  spec ranking = with_suspended(before.ranking(key), owner, status == :suspended)
+
+  claim if not before.keys_of(owner).has(key) { identical(ranking, before.ranking(key)) }
+  claim is_in_order(before.owner_order(), ranking) and respects_claims(ranking)
+  claim places_held(ranking, other) == before.keys_of(other).count_of(key)
+  claim is_marked(
+    ranking,
+    other,
+    if other == owner { status == :suspended } else { before.status(other) == :suspended },
+  )
+
+  suspending_keeps_order(before.owner_order(), before.ranking(key), owner, status == :suspended)
+}
+
 // Each contender's owner is registered, and is suspended just if the contender is.
 proof fn marks_follow_statuses<Owner: Key + Copy + Owned, K: Key + Copy + Owned, Value: Equal + Owned>(
   registry: Registry<Owner, K, Value>,
@@ -322,5 +365,30 @@ proof fn marks_follow_statuses<Owner: Key + Copy + Owned, K: Key + Copy + Owned,
       == if rival.is_suspended { Status.suspended } else { Status.active }
   } by {
     prove is_marked(registry.ranking(key), rival.owner, registry.status(rival.owner) == :suspended)
+  }
+}
+
+proof fn filtering_members<Owner: Key + Copy + Owned, K: Key + Copy + Owned, Value: Equal + Owned>(
+  registry: Registry<Owner, K, Value>,
+  items: [MapEntry<K, ()>],
+) {
+  claim identical(
+    items.filter(item => shown(registry.ranking(item.key)) is not none).map(item => item.key),
+    items.map(item => item.key).filter(key => shown(registry.ranking(key)) is not none),
+  )
+}
+
+// A key that shows a value is in some registered owner's bundle, so the listing has it.
+proof fn lists_if_shown<Owner: Key + Copy + Owned, K: Key + Copy + Owned, Value: Equal + Owned>(
+  registry: Registry<Owner, K, Value>,
+  key: K,
+) {
+  claim registry.listing().has(key) == (shown(registry.ranking(key)) is not none)
+
+  if registry.ranking(key).first() is some(top) {
+    prove places_held(registry.ranking(key), top.owner) > 0
+    prove registry.keys_of(top.owner).has(key)
+    prove registry.owner_order().has(top.owner)
+    prove registry.keys_of_all(registry.owner_order()).has(key)
   }
 }

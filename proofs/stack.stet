@@ -1,4 +1,5 @@
-// The lemmas behind the rule that a ranking follows the order of the owners, whatever the change.
+// The lemmas about a ranking. Most show that it follows the order of the owners, whatever the
+// change.
 part of stack
 
 // Those that outrank a contender stand above all the rest, so a binary search finds its place.
@@ -204,4 +205,62 @@ pub proof fn suspending_keeps_order<Owner: Equal, Value>(
 
   unfold is_in_order(order, ranking)
   unfold is_in_order(order, with_suspended(ranking, owner, is_suspended))
+}
+
+// Filtering out an owner that holds one place is the same as removing that place.
+pub proof fn leaves_from<Owner: Equal, Value>(ranking: [Contender<Owner, Value>], at: Int) {
+  require 0 <= at < ranking.size
+
+  spec owner = ranking[at].owner
+
+  claim if places_held(ranking, owner) == 1 {
+    identical(without(ranking, owner), ranking[..at] + ranking[at + 1..])
+  }
+}
+
+// When one owner leaves, any other is still marked as it was.
+pub proof fn leaving_keeps_marks<Owner: Equal, Value>(
+  ranking: [Contender<Owner, Value>],
+  leaver: Owner,
+  owner: Owner,
+  is_suspended: Bool,
+) {
+  require is_marked(ranking, owner, is_suspended)
+
+  claim is_marked(without(ranking, leaver), owner, owner != leaver and is_suspended)
+}
+
+pub proof fn suspending_one_more<Owner: Equal, Value>(
+  ranking: [Contender<Owner, Value>],
+  owners: [Owner],
+  next: Owner,
+  is_suspended: Bool,
+) {
+  spec so_far = with_all_suspended(ranking, owners, is_suspended)
+  spec after = with_all_suspended(ranking, owners + [next], is_suspended)
+
+  claim identical(after, with_suspended(so_far, next, is_suspended))
+  claim if places_held(ranking, next) == 0 { identical(after, so_far) }
+}
+
+pub proof fn single_places_are_distinct<Owner: Equal, Value>(ranking: [Contender<Owner, Value>]) {
+  require every owner: Owner { places_held(ranking, owner) <= 1 }
+
+  claim has_distinct_owners(ranking)
+
+  prove every i, lower in ranking { places_held(ranking[..i], lower.owner) == 0 } by {
+    prove identical(ranking, ranking[..i] + [lower] + ranking[i + 1..])
+    prove places_held(ranking, lower.owner) <= 1
+  }
+}
+
+// If nobody has moved, the winners' positions tell whether the visible value has changed.
+pub proof fn handover_shows_change<Owner: Equal, Value: Equal>(
+  before: [Contender<Owner, Value>],
+  after: [Contender<Owner, Value>],
+) {
+  require has_distinct_owners(before) and have_same_offers(before, after)
+
+  claim shows_change(before, after)
+    == changes_value(after, winning_place(before), winning_place(after))
 }

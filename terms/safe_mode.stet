@@ -51,26 +51,6 @@ pub spec fn lists_switches<Owner: Key + Copy + Owned, K: Key + Copy + Owned, Val
   lists_changes(changed, order, before, after)
 }
 
-// Whether an owner has a status in the stacks of these keys, and the others are as they were.
-spec fn has_switched<Owner: Key + Owned, K: Key, Value: Equal + Owned>(
-  before: Map<K, Stack<Owner, Value>>,
-  after: Map<K, Stack<Owner, Value>>,
-  owner: Owner,
-  status: Status,
-  keys: [K],
-) -> Bool {
-  every key: K {
-    identical(
-      ranking_in(after, key),
-      if keys.has(key) {
-        with_suspended(ranking_in(before, key), owner, status == :suspended)
-      } else {
-        ranking_in(before, key)
-      },
-    )
-  }
-}
-
 // The keys that would change if an owner were given this status, in its bundle's order.
 spec fn Registry.changes_by(self, owner: Owner, status: Status) -> [K] {
   @changes_among(@keys_of(owner), owner, status)

@@ -70,71 +70,6 @@ internal proof fn some_turn_changes<Owner: Key + Copy + Owned, K: Key + Copy + O
   prove was_changed_in_turn == (start.changes_in_turn(earlier, status).has(key) or is_changed)
 }
 
-proof fn owners_are_distinct<Owner: Key + Copy + Owned, K: Key + Copy + Owned, Value: Equal + Owned>(
-  registry: Registry<Owner, K, Value>,
-  key: K,
-) {
-  claim has_distinct_owners(registry.ranking(key))
-
-  single_places_are_distinct(registry.ranking(key))
-}
-
-// Giving an owner's contenders a status keeps the registry's claims.
-proof fn switching_keeps_claims<Owner: Key + Copy + Owned, K: Key + Copy + Owned, Value: Equal + Owned>(
-  before: Registry<Owner, K, Value>,
-  after: Map<K, Stack<Owner, Value>>,
-  owner: Owner,
-  status: Status,
-) {
-  require has_switched(before.stacks, after, owner, status, before.keys_of(owner))
-
-  claim every key: K {
-    identical(
-      ranking_in(after, key),
-      with_suspended(before.ranking(key), owner, status == :suspended),
-    )
-      and is_in_order(before.owner_order(), ranking_in(after, key))
-      and respects_claims(ranking_in(after, key))
-  } by {
-    // This keeps the search short for an importer's own types.
-    switching_one_key(before, owner, status, key, owner)
-  }
-
-  claim every other: Owner {
-    every key: K {
-      places_held(ranking_in(after, key), other) == before.keys_of(other).count_of(key)
-        and is_marked(
-          ranking_in(after, key),
-          other,
-          if other == owner { status == :suspended } else { before.status(other) == :suspended },
-        )
-    }
-  } by {
-    switching_one_key(before, owner, status, key, other)
-  }
-}
-
-proof fn switching_one_key<Owner: Key + Copy + Owned, K: Key + Copy + Owned, Value: Equal + Owned>(
-  before: Registry<Owner, K, Value>,
-  owner: Owner,
-  status: Status,
-  key: K,
-  other: Owner,
-) {
-  spec ranking = with_suspended(before.ranking(key), owner, status == :suspended)
-
-  claim if not before.keys_of(owner).has(key) { identical(ranking, before.ranking(key)) }
-  claim is_in_order(before.owner_order(), ranking) and respects_claims(ranking)
-  claim places_held(ranking, other) == before.keys_of(other).count_of(key)
-  claim is_marked(
-    ranking,
-    other,
-    if other == owner { status == :suspended } else { before.status(other) == :suspended },
-  )
-
-  suspending_keeps_order(before.owner_order(), before.ranking(key), owner, status == :suspended)
-}
-
 proof fn changing_next<Owner: Key + Copy + Owned, K: Key + Copy + Owned, Value: Equal + Owned>(
   registry: Registry<Owner, K, Value>,
   changed_in_turn: [K],
@@ -246,54 +181,4 @@ proof fn turns_add_up<Owner: Key + Copy + Owned, K: Key + Copy + Owned, Value: E
     without_repeats(turns + offered),
     key => has_changed(after.stacks, trails, key),
   )
-}
-
-// Of the keys that pass a test, those in the first list come before those only in the second.
-internal proof fn filtering_joined<K: Equal>(
-  first: [K],
-  second: [K],
-  is_kept: fn(K) -> Bool,
-  is_added: fn(K) -> Bool,
-) {
-  require every key: K { is_added(key) == (is_kept(key) and not first.has(key)) }
-
-  claim identical(
-    without_repeats(first + second).filter(is_kept),
-    without_repeats(first).filter(is_kept) + without_repeats(second.filter(is_added)),
-  )
-
-  if second.last() is some(last) {
-    earlier = second[..second.size - 1]
-    filtering_joined(first, earlier, is_kept, is_added)
-    meeting_next(first, second, second.size - 1)
-    prove identical(second, earlier + [last])
-    filter_join(earlier, [last], is_added)
-    filter_join(without_repeats(first + earlier), [last], is_kept)
-  }
-}
-
-// Each key that isn't listed yet goes at the end.
-spec fn with_keys<K: Equal>(listed: [K], keys: [K]) -> [K] {
-  last = keys.last() else return listed
-  earlier = with_keys(listed, keys[..keys.size - 1])
-  if earlier.has(last) { earlier } else { earlier + [last] }
-}
-
-proof fn meeting_more<K: Equal>(done: [K], keys: [K]) {
-  claim identical(with_keys(without_repeats(done), keys), without_repeats(done + keys))
-
-  if keys.size > 0 { meeting_more(done, keys[..keys.size - 1]) }
-}
-
-proof fn first_met_once<K: Equal>(keys: [K]) { claim has_no_repeats(without_repeats(keys)) }
-
-proof fn filtering_keeps_order<K: Equal>(keys: [K], is_kept: fn(K) -> Bool) {
-  require has_no_repeats(keys)
-
-  spec kept = keys.filter(is_kept)
-
-  claim has_no_repeats(kept) and keeps_order(kept, keys)
-  claim every key: K { kept.has(key) == (keys.has(key) and is_kept(key)) }
-
-  filter_same(keys, is_kept, key => kept.has(key))
 }

@@ -1,7 +1,8 @@
 // Laws about whole histories of calls. This file is only here for its proofs, and the package's
 // users can't import it.
-part terms/history, proofs/precedence, proofs/withdrawal, proofs/suspension, proofs/listing
-part proofs/reading
+part proved_types, terms/history, terms/laws
+part proofs/laws/precedence, proofs/laws/withdrawal, proofs/laws/suspension, proofs/laws/listing
+part proofs/laws/reading
 
 import ./roster { comes_after, position_in }
 import ./stack {
@@ -398,135 +399,4 @@ fn apply(edit registry: Plugins, change: Change) -> Bool {
   }
 
   true
-}
-
-pub data Gain { channel: Text, level: F64 }
-
-// Two levels can each equal a third, and yet differ from each other.
-pub type Level { notch: u8 }
-
-Level is Equal {
-  fn equals(self, other: Level) -> Bool { -1 <= Int(@notch) - Int(other.notch) <= 1 }
-}
-
-// A generic function is only proved for the types that it's called with. Floats, and records that
-// hold them, are here because they don't always equal themselves, and levels because their `==`
-// isn't transitive.
-pub fn use_texts(owner: Text, entry: Entry<Text, Text>) { make_every_call(owner, entry) }
-pub fn use_floats(owner: Int, entry: Entry<Int, F64>) { make_every_call(owner, entry) }
-pub fn use_records(owner: Text, entry: Entry<Int, Gain>) { make_every_call(owner, entry) }
-pub fn use_levels(owner: Int, entry: Entry<Int, Level>) { make_every_call(owner, entry) }
-
-pub type Plugin = core | git | theme
-
-// A program that says `must not panic` proves the claims again for its own types. The search is
-// longest for types that have few values, so this keeps the proofs short enough for those.
-pub fn use_small_types(owner: Plugin, entry: Entry<u8, Text>) { make_every_call(owner, entry) }
-
-fn make_every_call<Owner: Key + Copy + Owned, K: Key + Copy + Owned, Value: Equal + Copy + Owned>(
-  owner: Owner,
-  entry: Entry<K, Value>,
-) {
-  var registry = Registry<Owner, K, Value>.new()
-  _ = registry.register(owner, [entry])
-  _ = registry.get(entry.key)
-  _ = registry.winner(entry.key)
-  _ = registry.hidden(entry.key)
-  _ = registry.status(owner)
-  _ = registry.owners()
-  _ = registry.bundle(owner)
-  _ = registry.visible_keys()
-  _ = registry.replace(owner, [entry])
-  _ = registry.suspend(owner)
-  _ = registry.resume(owner)
-  _ = registry.suspend_all([owner])
-  _ = registry.resume_all([owner])
-  _ = registry.withdraw(owner)
-}
-
-// Everything that can be read from a registry follows from its rankings, its statuses, and the
-// order of its owners and of their keys.
-pub spec fn are_alike(a: Plugins, b: Plugins) -> Bool {
-  (every key: Text { identical(a.ranking(key), b.ranking(key)) })
-    and (every owner: Text { a.status(owner) == b.status(owner) })
-    and place_keys_alike(a, b)
-}
-
-// Whether two registries have the same owners in the same order, each with the same keys.
-pub spec fn place_keys_alike(a: Plugins, b: Plugins) -> Bool {
-  identical(a.owner_order(), b.owner_order())
-    and every owner: Text { identical(a.keys_of(owner), b.keys_of(owner)) }
-}
-
-spec fn lacks_only(smaller: Plugins, larger: Plugins, owner: Text) -> Bool {
-  smaller.has_new_status(larger, owner, none) and every key: Text {
-    identical(smaller.ranking(key), without(larger.ranking(key), owner))
-  }
-}
-
-spec fn places_all_but(smaller: Plugins, larger: Plugins, owner: Text) -> Bool {
-  identical(smaller.owner_order(), larger.owner_order().filter(other => other != owner))
-    and smaller.has_new_keys(larger, owner, [])
-}
-
-spec fn is_allowed(registry: Plugins, change: Change) -> Bool {
-  is_registered = registry.status(change.owner) is not none
-  match change.action {
-    :register(bundle) => registry.accepts(change.owner, bundle)
-    :replace(bundle) => is_registered and registry.fits(change.owner, bundle)
-    :withdraw | :suspend | :resume => is_registered
-  }
-}
-
-spec fn status_after(registry: Plugins, change: Change) -> Status? {
-  match change.action {
-    :register(_) | :resume => :active
-    :replace(_) => registry.status(change.owner)
-    :suspend => :suspended
-    :withdraw => none
-  }
-}
-
-spec fn keys_after(registry: Plugins, change: Change) -> [Text] {
-  match change.action {
-    :register(bundle) | :replace(bundle) => keys_in(bundle)
-    :suspend | :resume => registry.keys_of(change.owner)
-    :withdraw => []
-  }
-}
-
-spec fn owners_after(owners: [Text], change: Change) -> [Text] {
-  match change.action {
-    :register(_) => owners + [change.owner]
-    :withdraw => owners.filter(other => other != change.owner)
-    :replace(_) | :suspend | :resume => owners
-  }
-}
-
-type Ranking = [Contender<Text, Text>]
-
-// What else a replacement depends on: the order of the owners, and its own owner's status.
-data Setting { order: List<Text>, status: Status }
-
-spec fn setting_of(registry: Plugins, change: Change) -> Setting {
-  Setting { order: registry.owner_order(), status: registry.status(change.owner) else :active }
-}
-
-spec fn ranking_after(registry: Plugins, key: Text, change: Change) -> Ranking {
-  after(registry.ranking(key), key, change, setting_of(registry, change))
-}
-
-spec fn after(ranking: Ranking, key: Text, change: Change, setting: Setting) -> Ranking {
-  match change.action {
-    :register(bundle) => with_bundle(ranking, key, change.owner, bundle)
-    :replace(bundle) => with_offer(
-      ranking,
-      change.owner,
-      offer_in(bundle, key, change.owner, setting.status),
-      setting.order,
-    )
-    :withdraw => without(ranking, change.owner)
-    :suspend => with_suspended(ranking, change.owner, true)
-    :resume => with_suspended(ranking, change.owner, false)
-  }
 }

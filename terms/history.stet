@@ -89,21 +89,6 @@ spec fn has_active_offer(accepted: [Change], key: Text) -> Bool {
   }
 }
 
-// Whether a registry has an owner's status, and the keys of its bundle in their order.
-pub spec fn knows_owner(registry: Plugins, accepted: [Change], owner: Text) -> Bool {
-  if standing(accepted, owner) is some(found) {
-    registry.status(owner) == found.status and registry.keys_of(owner) == keys_in(found.bundle)
-  } else {
-    registry.status(owner) is none
-  }
-}
-
-// Whether a registry holds what a history says, and nothing else.
-spec fn reflects(registry: Plugins, accepted: [Change]) -> Bool {
-  (every owner: Text { knows_owner(registry, accepted, owner) })
-    and every key: Text { ranks_offers(accepted, key, registry.ranking(key)) }
-}
-
 spec fn ranks_offers(accepted: [Change], key: Text, ranking: Ranking) -> Bool {
   are_offered(accepted, key, ranking)
     and are_in_order(accepted, ranking)

@@ -1,13 +1,6 @@
 // The lemmas behind the laws about a bundle that is read back, and then handed in again.
 part of proved
 
-// What `bundle` claims of its result.
-spec fn is_read_from(registry: Plugins, owner: Text, saved: [Entry<Text, Text>]) -> Bool {
-  registry.status(owner) is not none
-    and identical(keys_in(saved), registry.keys_of(owner))
-    and every entry in saved { registry.has_entry(owner, entry) }
-}
-
 proof fn saved_fits(registry: Plugins, owner: Text, saved: [Entry<Text, Text>]) {
   require is_read_from(registry, owner, saved)
 
@@ -119,23 +112,6 @@ proof fn contender_goes_back(ranking: Ranking, own: Contender<Text, Text>, order
   placed_at(others, own, order, at)
 }
 
-spec fn has_only(smaller: Plugins, larger: Plugins, owners: [Text]) -> Bool {
-  identical(smaller.owner_order(), owners)
-    and (every key: Text {
-      identical(smaller.ranking(key), only(larger.ranking(key), owners))
-    })
-    and every owner: Text {
-      if owners.has(owner) {
-        smaller.status(owner) == larger.status(owner)
-          and identical(smaller.keys_of(owner), larger.keys_of(owner))
-      }
-    }
-}
-
-spec fn only(ranking: Ranking, owners: [Text]) -> Ranking {
-  ranking.filter(it => owners.has(it.owner))
-}
-
 proof fn all_owners_have_all(fresh: Plugins, actual: Plugins) {
   require has_only(fresh, actual, actual.owner_order())
 
@@ -144,18 +120,6 @@ proof fn all_owners_have_all(fresh: Plugins, actual: Plugins) {
   prove every key: Text { identical(fresh.ranking(key), actual.ranking(key)) } by {
     filter_all(actual.ranking(key), it => actual.owner_order().has(it.owner))
   }
-}
-
-// A key's ranking once an owner has registered, and been suspended if it should be.
-spec fn joined(
-  ranking: Ranking,
-  key: Text,
-  owner: Text,
-  status: Status?,
-  saved: [Entry<Text, Text>],
-) -> Ranking {
-  active = with_bundle(ranking, key, owner, saved)
-  if status == :suspended { with_suspended(active, owner, true) } else { active }
 }
 
 proof fn next_owner_joins(fresh: Plugins, actual: Plugins, done: Int, saved: [Entry<Text, Text>]) {

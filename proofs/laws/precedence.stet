@@ -114,18 +114,6 @@ proof fn suspending_follows(
   history_extends(accepted, change)
 }
 
-spec fn is_setting_for(
-  accepted: [Change],
-  owner: Text,
-  ranking: Ranking,
-  setting: Setting,
-) -> Bool {
-  standing(accepted, owner)?.status == setting.status
-    and setting.order.has(owner)
-    and is_in_order(setting.order, ranking)
-    and follows_registrations(setting.order, accepted)
-}
-
 proof fn replacing_follows(
   accepted: [Change],
   change: Change,
@@ -200,10 +188,6 @@ proof fn pair_extends(order: [Text], accepted: [Change], change: Change, a: Text
   prove comes_after(order, a, b) == (registered_at(accepted, a) > registered_at(accepted, b))
   prove owners_after(order, change).has(b) == (standing(longer, b) is not none)
   if change.action is :withdraw { others_keep_order(order, change.owner) }
-}
-
-spec fn has_no_twins(ranking: Ranking) -> Bool {
-  every at in 0..ranking.size { not ranking.without(at).has(ranking[at]) }
 }
 
 proof fn order_has_no_twins(accepted: [Change], ranking: Ranking) {

@@ -50,7 +50,7 @@ inline fn put_entries<Owner: Key + Copy + Owned, K: Key + Copy + Owned, Value: E
 
     Entry { key, value, priority, is_exclusive } = take entry
     prove not all[..at].has(key) and identical(all[..at + 1], all[..at] + [key])
-    proof order_extends(changed, all[..at], key)
+    proof next_key_keeps_order(changed, all[..at], key)
     prove identical(ranking_in(stacks, key), ranking_in(old stacks, key))
     is_suspended = status == :suspended
     contender = Contender { owner, value, priority, is_exclusive, is_suspended }
@@ -87,7 +87,7 @@ fn remove_entries<Owner: Key + Owned, K: Key + Copy + Owned, Value: Equal + Owne
     invariant has_left(old stacks, stacks, owner, keys[..at])
 
     proof occurs_once(keys, at)
-    proof order_extends(changed, keys[..at], key)
+    proof next_key_keeps_order(changed, keys[..at], key)
     prove identical(ranking_in(stacks, key), ranking_in(old stacks, key))
     prove places_held(ranking_in(stacks, key), owner) == 1
     spec before = stacks
@@ -121,7 +121,7 @@ fn Registry.set_status(edit self, owner: Owner, status: Status) -> List<K> fails
     invariant has_switched(old @stacks, @stacks, owner, status, registration.keys[..at])
 
     proof occurs_once(registration.keys, at)
-    proof order_extends(changed, registration.keys[..at], key)
+    proof next_key_keeps_order(changed, registration.keys[..at], key)
     prove places_held(ranking_in(@stacks, key), owner) == 1
     prove identical(ranking_in(@stacks, key), (old self).ranking(key))
     proof owners_are_distinct(old self, key)

@@ -2,17 +2,18 @@
 // users can't import it.
 part proved_types, terms/history, terms/laws
 part proofs/laws/precedence, proofs/laws/withdrawal, proofs/laws/suspension, proofs/laws/listing
-part proofs/laws/reading
+part proofs/laws/reading, proofs/laws/safe_mode
 
 import ./roster { comes_after, position_in }
 import ./stack {
-  Contender, arriving_moves_nobody, is_in_order, is_marked, is_ranked, leaves_from,
-  leaving_keeps_order, others_keep_order, outranks, placed_at, places_held, placing_adds, shown,
-  sides_meet_at, with_latest, with_placed, with_suspended, without,
+  Contender, arriving_moves_nobody, is_in_order, is_marked, is_ranked, leaving_keeps_order,
+  leaving_removes_place, others_keep_order, outranks, placed_at, places_held, placing_adds, shown,
+  shows_change, sides_meet_at, suspending_one_more, with_latest, with_placed, with_suspended,
+  without,
 }
 import ./withdrawable {
-  Entry, Registry, Status, UnknownOwner, some_turn_changes, filtering_joined, keys_in, offer_in,
-  taking_a_turn, with_bundle, with_offer, without_repeats,
+  Entry, Registry, Status, UnknownOwner, filtering_joined, keys_in, offer_in, taking_a_turn,
+  with_bundle, with_offer, without_repeats,
 }
 
 pub type Plugins = Registry<Text, Text, Text>

@@ -102,7 +102,7 @@ pub fn Roster.remove(edit self, owner: Owner) {
   spec at = order.find(owner) else -1
   prove 0 <= at < order.size and order[at] == owner
   prove earlier == order.get(at - 1) and later == order.get(at + 1)
-  proof leaves_from(order, at)
+  proof filtering_removes_owner(order, at)
   if earlier is some(previous) {
     edit links = @nodes.get(previous) else panic("a link leads to an owner on the roster")
     links.later = later

@@ -69,7 +69,7 @@ internal inline fn Stack.put<Owner: Copy, Value>(
   // be compared. Leaving it in place until then would make a full list grow.
   var old_winner: Contender<Owner, Value>? = none
   if not is_newcomer and @position(contender.owner) is some(place) {
-    proof leaves_from(@contenders, place)
+    proof leaving_removes_place(@contenders, place)
     was_winning = find_active(@contenders) == place
     replaced = @contenders.remove(place)
     if was_winning { old_winner = replaced }
@@ -121,7 +121,7 @@ pub fn Stack.remove(edit self, at: Int) -> Bool {
       and result == shows_change(old @contenders, @contenders)
   }
 
-  proof leaves_from(@contenders, at)
+  proof leaving_removes_place(@contenders, at)
   is_change = @makes_a_difference(at)
   @peak = max(@peak, @contenders.size)
   _ = @contenders.remove(at)

@@ -8,7 +8,7 @@ proof fn occurs_once<K: Equal>(keys: [K], at: Int) {
 }
 
 // A list stays in order whether or not it takes the next key.
-proof fn order_extends<K: Equal>(chosen: [K], done: [K], next: K) {
+proof fn next_key_keeps_order<K: Equal>(chosen: [K], done: [K], next: K) {
   require keeps_order(chosen, done) and not done.has(next)
 
   claim not chosen.has(next)

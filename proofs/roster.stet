@@ -17,7 +17,7 @@ proof fn arriving_keeps_numbers<Owner: Key>(
 }
 
 // Filtering out an owner is the same as removing its one place.
-proof fn leaves_from<Owner: Equal>(order: [Owner], at: Int) {
+proof fn filtering_removes_owner<Owner: Equal>(order: [Owner], at: Int) {
   require 0 <= at < order.size and order.all_distinct(owner => owner)
 
   claim identical(order.filter(other => other != order[at]), order.without(at))

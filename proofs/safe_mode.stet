@@ -42,34 +42,6 @@ internal proof fn taking_a_turn<Owner: Key + Copy + Owned, K: Key + Copy + Owned
   )
 }
 
-// If `==` is transitive, a key that has changed in the end was changed in some owner's turn.
-internal proof fn some_turn_changes<Owner: Key + Copy + Owned, K: Key + Copy + Owned, Value: Equal + Owned>(
-  start: Registry<Owner, K, Value>,
-  owners: [Owner],
-  status: Status,
-  key: K,
-) {
-  spec was_changed_in_turn = start.changes_in_turn(owners, status).has(key)
-
-  claim if shows_change(start.ranking(key), start.ranking_when(owners, status, key)) {
-    was_changed_in_turn
-  }
-
-  last = owners.last() else {
-    prove identical(start.ranking_when(owners, status, key), start.ranking(key))
-    return
-  }
-
-  earlier = owners[..owners.size - 1]
-  some_turn_changes(start, earlier, status, key)
-  suspending_one_more(start.ranking(key), earlier, last, status == :suspended)
-
-  spec is_changed =
-    shows_change(start.ranking_when(earlier, status, key), start.ranking_when(owners, status, key))
-  prove if is_changed { start.keys_of(last).has(key) }
-  prove was_changed_in_turn == (start.changes_in_turn(earlier, status).has(key) or is_changed)
-}
-
 proof fn changing_next<Owner: Key + Copy + Owned, K: Key + Copy + Owned, Value: Equal + Owned>(
   registry: Registry<Owner, K, Value>,
   changed_in_turn: [K],

@@ -208,7 +208,10 @@ pub proof fn suspending_keeps_order<Owner: Equal, Value>(
 }
 
 // Filtering out an owner that holds one place is the same as removing that place.
-pub proof fn leaves_from<Owner: Equal, Value>(ranking: [Contender<Owner, Value>], at: Int) {
+pub proof fn leaving_removes_place<Owner: Equal, Value>(
+  ranking: [Contender<Owner, Value>],
+  at: Int,
+) {
   require 0 <= at < ranking.size
 
   spec owner = ranking[at].owner

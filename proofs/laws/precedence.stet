@@ -138,7 +138,7 @@ proof fn replacing_follows(
     placing_adds(others, placed, setting.order)
   }
 
-  order_extends(setting.order, accepted, change)
+  owners_follow_change(setting.order, accepted, change)
   orders_agree(setting.order, longer, replaced)
 }
 
@@ -154,11 +154,11 @@ proof fn order_follows(registry: Plugins, accepted: [Change], change: Change) {
   claim if is_allowed(registry, change) {
     follows_registrations(owners_after(registry.owner_order(), change), accepted + [change])
   } by {
-    order_extends(registry.owner_order(), accepted, change)
+    owners_follow_change(registry.owner_order(), accepted, change)
   }
 }
 
-proof fn order_extends(order: [Text], accepted: [Change], change: Change) {
+proof fn owners_follow_change(order: [Text], accepted: [Change], change: Change) {
   require follows_registrations(order, accepted)
   require if change.action is :register(_) { not order.has(change.owner) }
 
@@ -170,11 +170,11 @@ proof fn order_extends(order: [Text], accepted: [Change], change: Change) {
         == (registered_at(accepted + [change], a) > registered_at(accepted + [change], b))
     }
   } by {
-    pair_extends(order, accepted, change, a, b)
+    pair_follows_change(order, accepted, change, a, b)
   }
 }
 
-proof fn pair_extends(order: [Text], accepted: [Change], change: Change, a: Text, b: Text) {
+proof fn pair_follows_change(order: [Text], accepted: [Change], change: Change, a: Text, b: Text) {
   require follows_registrations(order, accepted)
   require if change.action is :register(_) { not order.has(change.owner) }
 

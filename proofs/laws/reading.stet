@@ -107,7 +107,7 @@ proof fn contender_goes_back(ranking: Ranking, own: Contender<Text, Text>, order
   claim identical(with_placed(without(ranking, own.owner), own, order), ranking)
 
   at = ranking.find(own) else 0
-  leaves_from(ranking, at)
+  leaving_removes_place(ranking, at)
   others = ranking[..at] + ranking[at + 1..]
   placed_at(others, own, order, at)
 }

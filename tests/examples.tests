@@ -1,44 +1,39 @@
 // Worked examples, which see the package as its users do.
 import withdrawable { Contender, Entry, Refusal, Registry, UnknownOwner }
-
-type Icons = Registry<Text, Text, Text>
-
-fn entry(key: Str, value: Str, priority: Int = 0) -> Entry<Text, Text> {
-  Entry { key, value, priority }
-}
+import ./helpers { Menu, entry, exclusive, hidden_owners }
 
 test "a key that nobody offers shows nothing" {
-  icons = Icons.new()
-  expect icons.get("save") is none and icons.winner("save") is none
+  menu = Menu.new()
+  expect menu.get("save") is none and menu.winner("save") is none
 }
 
 test "the highest priority wins, whenever it was registered" {
-  var icons = Icons.new()
-  expect icons.register("core", [entry("save", "disk")]) == ["save"]
-  expect icons.register("theme", [entry("save", "cloud", Int.max_value())]) == ["save"]
-  expect icons.register("fallback", [entry("save", "box", Int.min_value())]) == []
-  expect icons.get("save") == "cloud" and icons.winner("save")?.owner == "theme"
+  var menu = Menu.new()
+  expect menu.register("core", [entry("save", "disk")]) == ["save"]
+  expect menu.register("theme", [entry("save", "cloud", Int.max_value())]) == ["save"]
+  expect menu.register("fallback", [entry("save", "box", Int.min_value())]) == []
+  expect menu.get("save") == "cloud" and menu.winner("save")?.owner == "theme"
 }
 
 test "the latest registration breaks a tie" {
-  var icons = Icons.new()
-  _ = icons.register("core", [entry("save", "disk", 5)])
-  expect icons.register("theme", [entry("save", "cloud", 5)]) == ["save"]
-  expect icons.get("save") == "cloud"
+  var menu = Menu.new()
+  _ = menu.register("core", [entry("save", "disk", 5)])
+  expect menu.register("theme", [entry("save", "cloud", 5)]) == ["save"]
+  expect menu.get("save") == "cloud"
 }
 
 test "changed keys come in the bundle's order, without those that lost" {
-  var icons = Icons.new()
-  _ = icons.register("core", [entry("cut", "scissors"), entry("open", "folder", 9)])
+  var menu = Menu.new()
+  _ = menu.register("core", [entry("cut", "scissors"), entry("open", "folder", 9)])
   bundle = [entry("save", "cloud"), entry("open", "door"), entry("cut", "knife")].list()
-  expect icons.register("theme", bundle) == ["save", "cut"]
+  expect menu.register("theme", bundle) == ["save", "cut"]
 }
 
 test "a new winner with an equal value isn't a change" {
-  var icons = Icons.new()
-  _ = icons.register("core", [entry("save", "disk")])
-  expect icons.register("theme", [entry("save", "disk", 1)]) == []
-  expect icons.winner("save")?.owner == "theme"
+  var menu = Menu.new()
+  _ = menu.register("core", [entry("save", "disk")])
+  expect menu.register("theme", [entry("save", "disk", 1)]) == []
+  expect menu.winner("save")?.owner == "theme"
 }
 
 test "a Map with the same entries in another order isn't a change, but is the one that's shown" {
@@ -53,211 +48,209 @@ test "a Map with the same entries in another order isn't a change, but is the on
 }
 
 test "an owner has one bundle, even if that is empty" {
-  var icons = Icons.new()
-  expect icons.register("core", []) == []
-  expect icons.register("core", [entry("save", "disk")]) fails :already_registered
-  expect icons.get("save") is none
+  var menu = Menu.new()
+  expect menu.register("core", []) == []
+  expect menu.register("core", [entry("save", "disk")]) fails :already_registered
+  expect menu.get("save") is none
 }
 
 test "a bundle that names a key twice is refused whole" {
-  var icons = Icons.new()
+  var menu = Menu.new()
   bundle = [entry("open", "folder"), entry("save", "disk"), entry("save", "cloud", 1)].list()
-  expect icons.register("core", bundle) fails :repeated_key("save")
-  expect icons.get("open") is none
-  expect icons.register("core", [entry("open", "folder")]) == ["open"]
+  expect menu.register("core", bundle) fails :repeated_key("save")
+  expect menu.get("open") is none
+  expect menu.register("core", [entry("open", "folder")]) == ["open"]
 }
 
 // Three owners tie on "save", so they rank "seasonal", "theme", "core".
-fn three_deep() -> Icons {
-  var icons = Icons.new()
-  _ = icons.register("core", [entry("save", "disk"), entry("open", "folder")])
-  _ = icons.register("theme", [entry("save", "cloud")])
-  _ = icons.register("seasonal", [entry("save", "pumpkin")])
-  icons
+fn three_deep() -> Menu {
+  var menu = Menu.new()
+  _ = menu.register("core", [entry("save", "disk"), entry("open", "folder")])
+  _ = menu.register("theme", [entry("save", "cloud")])
+  _ = menu.register("seasonal", [entry("save", "pumpkin")])
+  menu
 }
 
 test "withdrawing the winner reveals the next in line" {
-  var icons = three_deep()
-  expect icons.withdraw("seasonal") == ["save"] and icons.get("save") == "cloud"
-  expect icons.withdraw("theme") == ["save"] and icons.get("save") == "disk"
-  expect icons.withdraw("core") == ["save", "open"] and icons.get("save") is none
+  var menu = three_deep()
+  expect menu.withdraw("seasonal") == ["save"] and menu.get("save") == "cloud"
+  expect menu.withdraw("theme") == ["save"] and menu.get("save") == "disk"
+  expect menu.withdraw("core") == ["save", "open"] and menu.get("save") is none
 }
 
 test "a value that was withdrawn while hidden never comes back" {
-  var icons = three_deep()
-  expect icons.withdraw("theme") == [] and icons.get("save") == "pumpkin"
-  expect icons.withdraw("seasonal") == ["save"] and icons.get("save") == "disk"
+  var menu = three_deep()
+  expect menu.withdraw("theme") == [] and menu.get("save") == "pumpkin"
+  expect menu.withdraw("seasonal") == ["save"] and menu.get("save") == "disk"
 }
 
 test "revealing an equal value isn't a change" {
-  var icons = three_deep()
-  _ = icons.register("copycat", [entry("save", "pumpkin")])
-  expect icons.withdraw("copycat") == []
+  var menu = three_deep()
+  _ = menu.register("copycat", [entry("save", "pumpkin")])
+  expect menu.withdraw("copycat") == []
 }
 
 test "an owner that registers again is the latest" {
-  var icons = three_deep()
-  _ = icons.withdraw("core")
-  expect icons.register("core", [entry("save", "tape")]) == ["save"]
-  expect icons.get("save") == "tape" and icons.get("open") is none
+  var menu = three_deep()
+  _ = menu.withdraw("core")
+  expect menu.register("core", [entry("save", "tape")]) == ["save"]
+  expect menu.get("save") == "tape" and menu.get("open") is none
 }
 
 test "only a registered owner can be withdrawn, suspended or resumed" {
-  var icons = three_deep()
-  _ = icons.withdraw("theme")
+  var menu = three_deep()
+  _ = menu.withdraw("theme")
   owner = each("stranger", "theme")
-  expect icons.status(owner) is none
-  expect icons.withdraw(owner) fails UnknownOwner {}
-  expect icons.suspend(owner) fails UnknownOwner {}
-  expect icons.resume(owner) fails UnknownOwner {}
+  expect menu.status(owner) is none
+  expect menu.withdraw(owner) fails UnknownOwner {}
+  expect menu.suspend(owner) fails UnknownOwner {}
+  expect menu.resume(owner) fails UnknownOwner {}
 }
 
 test "a suspended owner's values are hidden until it's resumed" {
-  var icons = three_deep()
-  expect icons.suspend("seasonal") == ["save"] and icons.get("save") == "cloud"
-  expect icons.suspend("core") == ["open"] and icons.get("open") is none
-  expect icons.status("core") == :suspended and icons.status("theme") == :active
-  expect icons.resume("core") == ["open"] and icons.get("open") == "folder"
-  expect icons.resume("seasonal") == ["save"] and icons.get("save") == "pumpkin"
+  var menu = three_deep()
+  expect menu.suspend("seasonal") == ["save"] and menu.get("save") == "cloud"
+  expect menu.suspend("core") == ["open"] and menu.get("open") is none
+  expect menu.status("core") == :suspended and menu.status("theme") == :active
+  expect menu.resume("core") == ["open"] and menu.get("open") == "folder"
+  expect menu.resume("seasonal") == ["save"] and menu.get("save") == "pumpkin"
 }
 
 test "resuming isn't a new registration" {
-  var icons = three_deep()
-  _ = icons.suspend("seasonal")
-  _ = icons.register("newcomer", [entry("save", "star")])
-  expect icons.resume("seasonal") == [] and icons.get("save") == "star"
-  expect icons.withdraw("newcomer") == ["save"] and icons.get("save") == "pumpkin"
+  var menu = three_deep()
+  _ = menu.suspend("seasonal")
+  _ = menu.register("newcomer", [entry("save", "star")])
+  expect menu.resume("seasonal") == [] and menu.get("save") == "star"
+  expect menu.withdraw("newcomer") == ["save"] and menu.get("save") == "pumpkin"
 }
 
 test "suspensions aren't counted" {
-  var icons = three_deep()
-  expect icons.resume("seasonal") == []
-  expect icons.suspend("seasonal") == ["save"]
-  expect icons.suspend("seasonal") == []
-  expect icons.resume("seasonal") == ["save"]
+  var menu = three_deep()
+  expect menu.resume("seasonal") == []
+  expect menu.suspend("seasonal") == ["save"]
+  expect menu.suspend("seasonal") == []
+  expect menu.resume("seasonal") == ["save"]
 }
 
 test "a suspended owner is still registered, and can be withdrawn" {
-  var icons = three_deep()
-  _ = icons.suspend("seasonal")
-  expect icons.register("seasonal", []) fails :already_registered
-  expect icons.withdraw("seasonal") == [] and icons.get("save") == "cloud"
-  expect icons.register("seasonal", [entry("save", "snow")]) == ["save"]
+  var menu = three_deep()
+  _ = menu.suspend("seasonal")
+  expect menu.register("seasonal", []) fails :already_registered
+  expect menu.withdraw("seasonal") == [] and menu.get("save") == "cloud"
+  expect menu.register("seasonal", [entry("save", "snow")]) == ["save"]
 }
 
 test "a withdrawn owner's bundle goes back only by registering, as the latest and active" {
-  var icons = Icons.new()
-  _ = icons.register("git", [entry("save", "tick"), entry("log", "tree")])
-  _ = icons.register("theme", [entry("save", "cloud")])
-  _ = icons.suspend("git")
-  saved = icons.bundle("git") else panic("git is registered")
-  expect icons.withdraw("git") == []
-  expect icons.replace("git", saved) fails UnknownOwner {}
-  expect icons.suspend_all(["theme", "git"]) fails UnknownOwner {}
-  expect icons.status("theme") == :active
-  expect icons.register("git", saved) == ["save", "log"]
-  expect icons.status("git") == :active and icons.get("save") == "tick"
-  expect icons.owners() == ["theme", "git"]
+  var menu = Menu.new()
+  _ = menu.register("git", [entry("save", "tick"), entry("log", "tree")])
+  _ = menu.register("theme", [entry("save", "cloud")])
+  _ = menu.suspend("git")
+  saved = menu.bundle("git") else panic("git is registered")
+  expect menu.withdraw("git") == []
+  expect menu.replace("git", saved) fails UnknownOwner {}
+  expect menu.suspend_all(["theme", "git"]) fails UnknownOwner {}
+  expect menu.status("theme") == :active
+  expect menu.register("git", saved) == ["save", "log"]
+  expect menu.status("git") == :active and menu.get("save") == "tick"
+  expect menu.owners() == ["theme", "git"]
 }
 
 test "the few that stay when a crowd leaves keep their places and their statuses" {
-  var icons = Icons.new()
+  var menu = Menu.new()
   crowd = List.filled_by(20, number => "o{number}")
-  for owner in crowd { _ = icons.register(owner, [entry("save", owner)]) }
-  _ = icons.suspend("o19")
+  for owner in crowd { _ = menu.register(owner, [entry("save", owner)]) }
+  _ = menu.suspend("o19")
   for owner in crowd {
     if owner is "o3" | "o11" | "o19" { continue }
     changed: List<Text> = if owner == "o18" { ["save"] } else { [] }
-    expect icons.withdraw(owner) == changed
+    expect menu.withdraw(owner) == changed
   }
 
-  expect icons.get("save") == "o11"
-  expect icons.hidden("save").map(contender => contender.owner) == ["o19", "o3"]
-  expect icons.resume("o19") == ["save"] and icons.get("save") == "o19"
+  expect menu.get("save") == "o11"
+  expect hidden_owners(menu, "save") == ["o19", "o3"]
+  expect menu.resume("o19") == ["save"] and menu.get("save") == "o19"
 }
 
 test "hidden contenders are listed in the order that they would be revealed" {
-  var icons = three_deep()
-  _ = icons.register("fallback", [entry("save", "box", -1)])
-  expect icons.hidden("save").map(contender => contender.owner) == ["theme", "core", "fallback"]
-  expect icons.hidden("open") == [] and icons.hidden("print") == []
+  var menu = three_deep()
+  _ = menu.register("fallback", [entry("save", "box", -1)])
+  expect hidden_owners(menu, "save") == ["theme", "core", "fallback"]
+  expect menu.hidden("open") == [] and menu.hidden("print") == []
 }
 
 test "suspended contenders are listed as hidden, in their places" {
-  var icons = three_deep()
-  _ = icons.suspend("seasonal")
-  expect icons.hidden("save") == [
+  var menu = three_deep()
+  _ = menu.suspend("seasonal")
+  expect menu.hidden("save") == [
     Contender { owner: "seasonal", value: "pumpkin", priority: 0, is_suspended: true },
     Contender { owner: "core", value: "disk", priority: 0 },
   ]
 }
 
 test "a key isn't visible while all of its contenders are suspended" {
-  var icons = three_deep()
-  expect icons.visible_keys() == Set<Text>.of(["open", "save"])
-  _ = icons.suspend("core")
-  expect icons.visible_keys() == Set<Text>.of(["save"])
-  expect icons.hidden("open").map(contender => contender.value) == ["folder"]
+  var menu = three_deep()
+  expect menu.visible_keys() == Set<Text>.of(["open", "save"])
+  _ = menu.suspend("core")
+  expect menu.visible_keys() == Set<Text>.of(["save"])
+  expect menu.hidden("open").map(contender => contender.value) == ["folder"]
 }
 
-fn exclusive(key: Str, value: Str) -> Entry<Text, Text> { Entry { key, value, is_exclusive: true } }
-
 test "a bundle that offers a claimed key is refused whole, whatever its priority" {
-  var icons = three_deep()
-  expect icons.register("vault", [exclusive("lock", "padlock")]) == ["lock"]
+  var menu = three_deep()
+  expect menu.register("vault", [exclusive("lock", "padlock")]) == ["lock"]
   rival = each(entry("lock", "key", 99), entry("lock", "key", -99), exclusive("lock", "key"))
-  expect icons.register("rival", [entry("save", "star"), rival]) fails :claimed("lock", "vault")
-  expect icons.get("save") == "pumpkin" and icons.status("rival") is none
-  expect icons.get("lock") == "padlock" and icons.hidden("lock") == []
+  expect menu.register("rival", [entry("save", "star"), rival]) fails :claimed("lock", "vault")
+  expect menu.get("save") == "pumpkin" and menu.status("rival") is none
+  expect menu.get("lock") == "padlock" and menu.hidden("lock") == []
 }
 
 test "a key that others offer can't be claimed" {
-  var icons = three_deep()
-  expect icons.register("vault", [exclusive("save", "safe")]) fails :in_use("save", "seasonal")
-  expect icons.get("save") == "pumpkin"
+  var menu = three_deep()
+  expect menu.register("vault", [exclusive("save", "safe")]) fails :in_use("save", "seasonal")
+  expect menu.get("save") == "pumpkin"
 }
 
 test "a bundle with several faults is refused for the first" {
-  var icons = three_deep()
-  _ = icons.register("vault", [exclusive("lock", "padlock")])
+  var menu = three_deep()
+  _ = menu.register("vault", [exclusive("lock", "padlock")])
   free = entry("print", "page")
   taken = entry("lock", "key")
   greedy = exclusive("open", "door")
-  expect icons.register("core", [free, free, taken]) fails :already_registered
-  expect icons.register("rival", [free, free, taken]) fails :repeated_key("print")
-  expect icons.register("rival", [free, taken, free, greedy]) fails :claimed("lock", "vault")
-  expect icons.register("rival", [free, greedy, taken, free]) fails :in_use("open", "core")
+  expect menu.register("core", [free, free, taken]) fails :already_registered
+  expect menu.register("rival", [free, free, taken]) fails :repeated_key("print")
+  expect menu.register("rival", [free, taken, free, greedy]) fails :claimed("lock", "vault")
+  expect menu.register("rival", [free, greedy, taken, free]) fails :in_use("open", "core")
 
   // The second entry both repeats the key and claims one that is in use.
-  expect icons.register("rival", [entry("open", "door"), greedy]) fails :repeated_key("open")
+  expect menu.register("rival", [entry("open", "door"), greedy]) fails :repeated_key("open")
 }
 
 test "a key that is in use names its strongest contender, even if that isn't the winner" {
-  var icons = three_deep()
-  _ = icons.register("fallback", [entry("save", "box", -1)])
-  _ = icons.suspend("seasonal")
-  expect icons.register("vault", [exclusive("save", "safe")]) fails :in_use("save", "seasonal")
+  var menu = three_deep()
+  _ = menu.register("fallback", [entry("save", "box", -1)])
+  _ = menu.suspend("seasonal")
+  expect menu.register("vault", [exclusive("save", "safe")]) fails :in_use("save", "seasonal")
 }
 
 test "a suspended owner keeps its claims, and still stands in the way of others'" {
-  var icons = three_deep()
-  _ = icons.register("vault", [exclusive("lock", "padlock")])
-  expect icons.suspend("vault") == ["lock"] and icons.suspend("core") == ["open"]
-  expect icons.register("rival", [entry("lock", "key")]) fails :claimed("lock", "vault")
-  expect icons.register("rival", [exclusive("open", "door")]) fails :in_use("open", "core")
-  expect icons.resume("vault") == ["lock"]
+  var menu = three_deep()
+  _ = menu.register("vault", [exclusive("lock", "padlock")])
+  expect menu.suspend("vault") == ["lock"] and menu.suspend("core") == ["open"]
+  expect menu.register("rival", [entry("lock", "key")]) fails :claimed("lock", "vault")
+  expect menu.register("rival", [exclusive("open", "door")]) fails :in_use("open", "core")
+  expect menu.resume("vault") == ["lock"]
 }
 
 test "withdrawing an owner frees its claims, but doesn't revive a refused bundle" {
-  var icons = Icons.new()
-  _ = icons.register("vault", [exclusive("lock", "padlock")])
-  expect icons.register("rival", [entry("lock", "key")]) fails :claimed("lock", "vault")
-  expect icons.withdraw("vault") == ["lock"] and icons.get("lock") is none
-  expect icons.register("rival", [exclusive("lock", "key")]) == ["lock"]
+  var menu = Menu.new()
+  _ = menu.register("vault", [exclusive("lock", "padlock")])
+  expect menu.register("rival", [entry("lock", "key")]) fails :claimed("lock", "vault")
+  expect menu.withdraw("vault") == ["lock"] and menu.get("lock") is none
+  expect menu.register("rival", [exclusive("lock", "key")]) == ["lock"]
 }
 
 test "a copy of a registry changes apart from the original" {
-  var original = Icons.new()
+  var original = Menu.new()
   _ = original.register("core", [entry("save", "disk")])
   _ = original.register("git", [entry("save", "tick")])
   var copied = copy original
@@ -269,33 +262,33 @@ test "a copy of a registry changes apart from the original" {
 }
 
 test "the empty text is an owner, a key and a value like any other" {
-  var icons = Icons.new()
-  expect icons.register("", [exclusive("", "")]) == [""]
-  expect icons.get("") is some("")
-  expect icons.register("spy", [entry("", "key")]) fails :claimed("", "")
-  expect icons.suspend_all([""]) == [""]
-  expect icons.get("") is none
+  var menu = Menu.new()
+  expect menu.register("", [exclusive("", "")]) == [""]
+  expect menu.get("") is some("")
+  expect menu.register("spy", [entry("", "key")]) fails :claimed("", "")
+  expect menu.suspend_all([""]) == [""]
+  expect menu.get("") is none
 }
 
 test "owners are listed earliest first, even if they're suspended or have empty bundles" {
-  var icons = three_deep()
-  _ = icons.register("idle", [])
-  _ = icons.suspend("theme")
-  expect icons.owners() == ["core", "theme", "seasonal", "idle"]
-  _ = icons.withdraw("core")
-  _ = icons.register("core", [])
-  expect icons.owners() == ["theme", "seasonal", "idle", "core"]
+  var menu = three_deep()
+  _ = menu.register("idle", [])
+  _ = menu.suspend("theme")
+  expect menu.owners() == ["core", "theme", "seasonal", "idle"]
+  _ = menu.withdraw("core")
+  _ = menu.register("core", [])
+  expect menu.owners() == ["theme", "seasonal", "idle", "core"]
 }
 
 test "a bundle reads back as it was accepted, whether it's winning, hidden or suspended" {
-  var icons = three_deep()
+  var menu = three_deep()
   bundle = [exclusive("lock", "padlock"), entry("save", "safe", -1), entry("open", "door")].list()
-  _ = icons.register("vault", bundle)
-  expect icons.bundle("vault") == bundle
-  _ = icons.suspend("vault")
-  expect icons.bundle("vault") == bundle
-  _ = icons.withdraw("vault")
-  expect icons.bundle("vault") is none
+  _ = menu.register("vault", bundle)
+  expect menu.bundle("vault") == bundle
+  _ = menu.suspend("vault")
+  expect menu.bundle("vault") == bundle
+  _ = menu.withdraw("vault")
+  expect menu.bundle("vault") is none
 }
 
 fn message(refusal: Refusal<Text, Text>) -> Text { "{refusal}" }

@@ -1,15 +1,9 @@
-// Worked examples of the order of the visible keys. Two Sets are `==` in any order, so these
-// compare Lists.
-import withdrawable { Entry, Registry }
-
-type Menu = Registry<Text, Text, Text>
-
-fn listed(menu: Menu) -> List<Text> { menu.visible_keys().keys() }
+// Worked examples of the order of the visible keys.
+import withdrawable { Entry }
+import ./helpers { Menu, entries, listed }
 
 // Registers keys at priority 0, with the owner's name for each value.
-fn load(edit menu: Menu, owner: Str, keys: [Str]) {
-  _ = menu.register(owner, keys.map(key => Entry<Text, Text> { key, value: owner }))
-}
+fn load(edit menu: Menu, owner: Str, keys: [Str]) { _ = menu.register(owner, entries(keys, owner)) }
 
 test "withdrawing an owner leaves the others' keys in their order" {
   var menu = Menu.new()

@@ -1,20 +1,6 @@
 // Worked examples of replacing a bundle.
 import withdrawable { Entry, Refusal, Registry, UnknownOwner }
-
-type Menu = Registry<Text, Text, Text>
-
-fn entry(key: Str, value: Str, priority: Int = 0) -> Entry<Text, Text> {
-  Entry { key, value, priority }
-}
-
-fn exclusive(key: Str, value: Str) -> Entry<Text, Text> { Entry { key, value, is_exclusive: true } }
-
-fn entries(keys: [Str], value: Str) -> List<Entry<Text, Text>> {
-  keys.map(key => entry(key, value))
-}
-
-fn listed(menu: Menu) -> List<Text> { menu.visible_keys().keys() }
-fn hidden_owners(menu: Menu, key: Str) -> List<Text> { menu.hidden(key).map(rival => rival.owner) }
+import ./helpers { Menu, entries, entry, exclusive, hidden_owners, listed }
 
 test "a replacement isn't a new registration" {
   var menu = Menu.new()

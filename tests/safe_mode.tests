@@ -1,14 +1,6 @@
 // Worked examples of suspending or resuming several owners in one call.
-import withdrawable { Entry, Registry, UnknownOwner }
-
-type Menu = Registry<Text, Text, Text>
-
-fn entries(keys: [Str], value: Str) -> List<Entry<Text, Text>> {
-  keys.map(key => Entry { key, value })
-}
-
-fn listed(menu: Menu) -> List<Text> { menu.visible_keys().keys() }
-fn hidden_owners(menu: Menu, key: Str) -> List<Text> { menu.hidden(key).map(rival => rival.owner) }
+import withdrawable { UnknownOwner }
+import ./helpers { Menu, entries, entry, exclusive, hidden_owners, listed }
 
 fn editor() -> Menu {
   var menu = Menu.new()
@@ -62,12 +54,12 @@ test "every owner can be suspended at once" {
 
 test "owners that are suspended together keep their claims, and can be upgraded" {
   var menu = editor()
-  encrypt = Entry<Text, Text> { key: "encrypt", value: "vault", is_exclusive: true }
+  encrypt = exclusive("encrypt", "vault")
   _ = menu.register("vault", [encrypt])
   _ = menu.register("idle", [])
   expect menu.suspend_all(["idle", "vault"]) == ["encrypt"] and menu.status("idle") == :suspended
   expect menu.register("spy", entries(["encrypt"], "spy")) fails :claimed("encrypt", "vault")
-  expect menu.replace("vault", [Entry { key: "sign", value: "vault" }, encrypt]) == []
+  expect menu.replace("vault", [entry("sign", "vault"), encrypt]) == []
   expect menu.resume_all(["vault", "idle"]) == ["sign", "encrypt"]
 }
 

@@ -302,51 +302,10 @@ test "a failure explains itself" {
   expect "{UnknownOwner {}}" == "the owner isn't registered"
 }
 
-test "a NaN counts as changed when its winner changes, and only then" {
-  var gains = Registry<Text, Text, F64>.new()
-  not_a_number = Entry<Text, F64> { key: "gain", value: 0.0 / 0.0 }
-  expect gains.register("core", [not_a_number]) == ["gain"]
-  expect gains.register("mixer", [not_a_number]) == ["gain"]
-  expect gains.withdraw("core") == []
-}
-
 test "a value of none hides the others, and differs from having no value" {
   var shortcuts = Registry<Text, Text, Char?>.new()
   expect shortcuts.register("unbinder", [Entry { key: "save", value: none, priority: 1 }])
     == ["save"]
   expect shortcuts.register("core", [Entry { key: "save", value: 's' }]) == []
   expect shortcuts.get("save") is some(none)
-}
-
-// A Command can be compared, but its Handle keeps it from being copied.
-unique type Handle {}
-type Command { name: Text, handle: Handle }
-
-Command is Equal {
-  fn equals(self, other: Command) -> Bool { @name == other.name }
-}
-
-test "every call but hidden and bundle works for values that can't be copied" {
-  var commands = Registry<Text, Text, Command>.new()
-  value = Command { name: "disk", handle: Handle {} }
-  expect commands.register("core", [Entry { key: "save", value }]) == ["save"]
-  expect commands.get("save")?.name == "disk" and commands.winner("save")?.owner == "core"
-  expect commands.visible_keys().keys() == ["save"] and commands.status("core") == :active
-  expect commands.owners() == ["core"]
-  expect commands.suspend("core") == ["save"] and commands.resume("core") == ["save"]
-  expect commands.suspend_all(["core"]) == ["save"] and commands.resume_all(["core"]) == ["save"]
-  upgrade = Command { name: "cloud", handle: Handle {} }
-  expect commands.replace("core", [Entry { key: "save", value: upgrade }]) == ["save"]
-  expect commands.withdraw("core") == ["save"]
-}
-
-test "a value that can't be copied is still compared with the one from before a safe mode" {
-  var commands = Registry<Int, Text, Command>.new()
-  for owner, name in ["disk", "cloud", "disk"] {
-    _ = commands.register(owner, [
-      Entry { key: "save", value: Command { name, handle: Handle {} } },
-    ])
-  }
-
-  expect commands.suspend_all([2, 1]) == [] and commands.resume_all([1, 2]) == []
 }

@@ -1,5 +1,5 @@
 // Values are compared by `==`, so a NaN differs even from itself, and so does a record that holds
-// one. Each story here is told with bare floats, and again with such records.
+// one. Most stories here are told with bare floats, and again with such records.
 import withdrawable { Entry, Registry }
 
 data Gain { channel: Text, level: F64 }
@@ -130,6 +130,22 @@ test "a NaN that stays the winner, or stays hidden, isn't a change" {
   (winner, loser) = each((nan, 1.0), (1.0, nan), (nan, nan))
   expect calls_around(winner, loser) == []
   expect calls_around(gain(winner), gain(loser)) == []
+}
+
+test "a NaN counts as changed when its winner changes, and only then" {
+  var gains = Registry<Text, Text, F64>.new()
+  expect gains.register("core", offer(nan)) == ["gain"]
+  expect gains.register("mixer", offer(nan)) == ["gain"]
+  expect gains.withdraw("core") == []
+}
+
+test "a NaN that is replaced counts as changed, but another owner's that stays doesn't" {
+  var gains = Registry<Text, Text, F64>.new()
+  _ = gains.register("a", offer(nan) + [Entry { key: "pan", value: 0.0 }])
+  _ = gains.register("b", offer(1.0, -1))
+  expect gains.replace("b", offer(2.0, -1)) == []
+  expect gains.replace("a", offer(nan) + [Entry { key: "pan", value: -0.0 }]) == ["gain"]
+  expect gains.get("pan") is some(pan) and 1.0 / pan == -F64.infinity()
 }
 
 test "a NaN that is revealed is the value that was registered" {

@@ -1,4 +1,5 @@
-// Values that can't be copied are moved into a call, so one that fails has nowhere to leave them.
+// Values that can't be copied. They're moved into a call, so one that fails has nowhere to leave
+// them.
 import withdrawable { Entry, Registry, UnknownOwner }
 
 port Handles {
@@ -13,6 +14,7 @@ FakeHandles is Handles {
 
 with Handles = FakeHandles {}
 
+// A Command can be compared, but its Handle keeps it from being copied.
 unique type Handle { id: Int } cleanup Handles.close(id)
 type Command { handle: Handle }
 
@@ -24,6 +26,24 @@ type Commands = Registry<Text, Text, Command>
 
 fn offer(key: Str, id: Int, is_exclusive: Bool = false) -> Entry<Text, Command> {
   Entry { key, value: Command { handle: Handle { id } }, is_exclusive }
+}
+
+test "every call but hidden and bundle works for values that can't be copied" {
+  var commands = Commands.new()
+  expect commands.register("core", [offer("save", 1)]) == ["save"]
+  expect commands.get("save")?.handle.id == 1 and commands.winner("save")?.owner == "core"
+  expect commands.visible_keys().keys() == ["save"] and commands.status("core") == :active
+  expect commands.owners() == ["core"]
+  expect commands.suspend("core") == ["save"] and commands.resume("core") == ["save"]
+  expect commands.suspend_all(["core"]) == ["save"] and commands.resume_all(["core"]) == ["save"]
+  expect commands.replace("core", [offer("save", 2)]) == ["save"]
+  expect commands.withdraw("core") == ["save"]
+}
+
+test "a value that can't be copied is still compared with the one from before a safe mode" {
+  var commands = Registry<Int, Text, Command>.new()
+  for owner, id in [1, 2, 1] { _ = commands.register(owner, [offer("save", id)]) }
+  expect commands.suspend_all([2, 1]) == [] and commands.resume_all([1, 2]) == []
 }
 
 fn with_claim() -> Commands {

@@ -289,8 +289,8 @@ test "any replacement among any three owners matches the model" {
   }
 }
 
-// The ticket's words: one owner after another, with each key where it's first met. A key that ends
-// as it began is left out, as it is from any change.
+// Takes one owner after another, and lists each key where it first changes. A key that ends as it
+// began is left out, as it is from any change.
 fn Model.switch_all(edit self, owners: [Plugin], status: Status) -> Outcome {
   before = copy self
   var joined = List<Slot>()

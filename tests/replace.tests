@@ -1,5 +1,5 @@
 // Worked examples of replacing a bundle.
-import withdrawable { Entry, Refusal, Registry, UnknownOwner }
+import withdrawable { Entry, Refusal, UnknownOwner }
 import ./helpers { Menu, entries, entry, exclusive, hidden_owners, listed }
 
 test "a replacement isn't a new registration" {
@@ -96,16 +96,6 @@ test "dropping a key to reveal an equal value isn't a change" {
   _ = menu.register("core", [entry("save", "disk")])
   expect menu.owners() == ["theme", "core"]
   expect menu.replace("theme", [entry("save", "theme")]) == ["open"] and menu.get("save") == "disk"
-}
-
-test "a NaN that is replaced counts as changed, but another owner's that stays doesn't" {
-  var gains = Registry<Text, Text, F64>.new()
-  nan = Entry<Text, F64> { key: "gain", value: 0.0 / 0.0 }
-  _ = gains.register("a", [nan, Entry { key: "pan", value: 0.0 }])
-  _ = gains.register("b", [Entry { key: "gain", value: 1.0, priority: -1 }])
-  expect gains.replace("b", [Entry { key: "gain", value: 2.0, priority: -1 }]) == []
-  expect gains.replace("a", [nan, Entry { key: "pan", value: -0.0 }]) == ["gain"]
-  expect gains.get("pan") is some(pan) and 1.0 / pan == -F64.infinity()
 }
 
 // The inner match has no `else`, so it only compiles while a Refusal has just these cases.

@@ -64,22 +64,15 @@ test "owners that are suspended together keep their claims, and can be upgraded"
 }
 
 test "a key that one owner changes and the next changes back isn't reported" {
+  // The theme may have nothing else, so that none of its keys is reported.
+  own: List<Text> = each(["icon"], [])
   var menu = Menu.new()
-  _ = menu.register("core", entries(["save"], "disk"))
-  _ = menu.register("git", entries(["save", "commit"], "git"))
-  _ = menu.register("theme", entries(["icon", "save"], "disk"))
-  expect menu.suspend_all(["theme", "git"]) == ["icon", "commit"] and menu.get("save") == "disk"
-  expect menu.resume_all(["git", "theme"]) == ["commit", "icon"] and menu.get("save") == "disk"
+  _ = menu.register("core", [entry("save", "disk")])
+  _ = menu.register("git", [entry("save", "commit"), entry("log", "tree")])
+  _ = menu.register("theme", own.map(key => entry(key, "disk")) + [entry("save", "disk")])
+  expect menu.suspend_all(["theme", "git"]) == own + ["log"] and menu.get("save") == "disk"
+  expect menu.resume_all(["git", "theme"]) == ["log"] + own and menu.get("save") == "disk"
 
-  // If it then changes a third time, it stands where it was first met.
-  expect menu.suspend_all(["theme", "git", "core"]) == ["icon", "save", "commit"]
-}
-
-test "a key that ends with the value that it began with is left out, whoever shows it" {
-  var menu = Menu.new()
-  _ = menu.register("core", entries(["save"], "disk"))
-  _ = menu.register("git", entries(["save"], "commit") + entries(["log"], "tree"))
-  _ = menu.register("theme", entries(["save"], "disk"))
-  expect menu.suspend_all(["theme", "git"]) == ["log"]
-  expect menu.resume_all(["git", "theme"]) == ["log"]
+  // If it then changes a third time, it stands where it first changed.
+  expect menu.suspend_all(["theme", "git", "core"]) == own + ["save", "log"]
 }

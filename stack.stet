@@ -95,13 +95,16 @@ inline fn Stack.place_for<Owner: Copy, Value>(
   claim never panics
   claim is_place_for(@contenders, contender, roster.order(), result)
 
-  // This keeps the search short for an importer's own types.
-  proof outrankers_come_first(@contenders, contender, roster.order(), is_newcomer)
-  @contenders.partition_point(other => if other.priority == contender.priority {
+  proof unfold is_in_order(roster.order(), @contenders)
+  at = @contenders.partition_point(other => if other.priority == contender.priority {
     not is_newcomer and roster.is_later(other.owner, contender.owner)
   } else {
     other.priority > contender.priority
   })
+
+  // This keeps the search short for an importer's own types.
+  proof neighbors_fix_place(@contenders, contender, roster.order(), at)
+  at
 }
 
 // Returns none if the owner doesn't contend for this key. It's inline so that a caller knows the

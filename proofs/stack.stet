@@ -2,26 +2,22 @@
 // change.
 part of stack
 
-// Those that outrank a contender stand above all the rest, so a binary search finds its place.
-proof fn outrankers_come_first<Owner: Equal, Value>(
+// A place is right for a contender if it's right by the two that stand on either side of it.
+proof fn neighbors_fix_place<Owner: Equal, Value>(
   ranking: [Contender<Owner, Value>],
   placed: Contender<Owner, Value>,
   order: [Owner],
-  is_newcomer: Bool,
+  at: Int,
 ) {
-  require can_place(order, ranking, placed.owner, is_newcomer)
+  require is_in_order(order, ranking) and 0 <= at <= ranking.size
+  require at == 0 or outranks(order, ranking[at - 1], placed)
+  require at == ranking.size or not outranks(order, ranking[at], placed)
 
-  claim every other in ranking {
-    order.has(other.owner) and not (is_newcomer and comes_after(order, other.owner, placed.owner))
-  }
-
-  claim every i, lower in ranking {
-    every j in 0..i {
-      if outranks(order, lower, placed) { outranks(order, ranking[j], placed) }
-    }
-  }
+  claim is_place_for(ranking, placed, order, at)
 
   unfold is_in_order(order, ranking)
+  prove every i in 0..at - 1 { outranks(order, ranking[i], ranking[at - 1]) }
+  prove every i in at + 1..ranking.size { outranks(order, ranking[at], ranking[i]) }
 }
 
 pub proof fn placed_at<Owner: Equal, Value>(

@@ -1,43 +1,33 @@
 #!/bin/sh
-# Releases a program that says `must not panic`, which has to rule out each of the package's panics
-# for its own types. It takes about a minute. Run it from the top of the project.
-set -eu
+# Does as test/no_panic.sh, for other types. Each release proves the package's claims again, and
+# together they take over a minute, so this is kept out of the gate. Run it from the top of the
+# project, after any change to the code or its proofs.
+. support/importer.sh
 
-package=$PWD
-program=$(mktemp -d)
-trap 'rm -rf "$program"' EXIT
-cd "$program"
-
-stet new . tool empty
-stet add "$package" plugins/withdrawable
-
-cat > src/main.stet <<'END'
-must not panic
-
-import plugins/withdrawable { Entry, Registry, UnknownOwner }
-
+use_no_panic_program <<'END'
 data Plugin { name: Text, version: Int }
 type Slot = open | save | quit
+type Menu = Registry<Plugin, Slot, Int>
 
-fn main() {
-  var menu = Registry<Plugin, Slot, Int>.new()
-  core = Plugin { name: "core", version: 1 }
-  _ = menu.register(core, [Entry { key: :save, value: 1 }, Entry { key: :open, value: 2 }])
-  _ = menu.suspend(core)
-  for plugin in menu.owners() {
-    saved = menu.bundle(plugin) else fail UnknownOwner {}
-    _ = menu.replace(plugin, [Entry { key: :quit, value: 3 }])
-    _ = menu.replace(plugin, saved)
-  }
-
-  _ = menu.resume(core)
-  _ = menu.suspend_all([core])
-  _ = menu.resume_all([core])
-  for key in menu.visible_keys() { Console.print(key.name) }
-  _ = menu.withdraw(core)
-}
+const core = Plugin { name: "core", version: 1 }
+const bundle: List<Entry<Slot, Int>> = [
+  Entry { key: :save, value: 1 },
+  Entry { key: :open, value: 2 },
+]
+const upgrade: List<Entry<Slot, Int>> = [Entry { key: :quit, value: 3 }]
 END
 
 stet release
-out/main > printed
-printf 'save\nopen\n' | diff - printed
+expect_printed save open
+
+# With optional owners, the search for the proof of `Stack.place_for` gives up without its lemma.
+use_no_panic_program <<'END'
+type Menu = Registry<Text?, (Int, Text), Int?>
+
+const core: Text? = some("core")
+const bundle: List<Entry<(Int, Text), Int?>> = [Entry { key: (1, "save"), value: some(1) }]
+const upgrade: List<Entry<(Int, Text), Int?>> = [Entry { key: (2, "quit"), value: none }]
+END
+
+stet release
+expect_printed '(1, "save")'

@@ -1,37 +1,19 @@
 #!/bin/sh
-# Adds the package to a new program, as users do, and releases the demo and README.md's examples.
-set -eu
+# Releases the demo and README.md's examples, in a program that imports the package.
+. support/importer.sh
 
-package=$PWD
-program=$(mktemp -d)
-trap 'rm -rf "$program"' EXIT
-cd "$program"
+use_program demo/main.stet
+release_without_proving
 
-stet new . tool empty
-stet add "$package" plugins/withdrawable
-
-# If one of the package's guards needs a claim, or a `pub fn` has a `proved require`, a release
-# proves the claims again for the user's types, which is slow and may fail.
-release() {
-  stet release
-  if grep -E 'that claims prove|Stet proved [0-9]+ claim' out/main.report; then
-    echo "the release relied on the package's claims" >&2
-    exit 1
-  fi
-}
-
-sed 's|^import withdrawable|import plugins/withdrawable|' "$package/demo/main.stet" > src/main.stet
-release
-
-# Takes the example's number, and what it should print.
+# Takes the example's number, and then the lines that it should print.
 example() {
   awk -v wanted="$1" '/^```/ { inside = /stet/ && ++seen == wanted; next } inside' \
     "$package/README.md" > src/main.stet
-  release
-  out/main > printed
-  printf "$2" | diff - printed
+  shift
+  release_without_proving
+  expect_printed "$@"
 }
 
-example 1 '[]\nsave is now disk\n'
-example 2 'upgraded: find, open\nrolled back: open, find\n'
-example 3 'safe mode: log, save\nback to normal: save, log\n'
+example 1 '[]' 'save is now disk'
+example 2 'upgraded: find, open' 'rolled back: open, find'
+example 3 'safe mode: log, save' 'back to normal: save, log'

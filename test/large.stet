@@ -1,5 +1,6 @@
 // Runs every call on large registries: many keys, one huge bundle, a deep stack, and many owners.
 import withdrawable { Entry, Registry }
+import ../support/checks { insist }
 
 // Every owner offers its own number for every key, and all the priorities tie.
 fn exercise(owner_count: Size, key_count: Size) {
@@ -91,10 +92,6 @@ fn tie_from_afar(owner_count: Size) {
 
   insist(registry.owners() == List.filled_by(owner_count, owner => owner), "no owner has moved")
   Console.print("owners {owner_count}, each replaced twice: {Clock.monotonic() - started}")
-}
-
-fn insist(holds: Bool, rule: Str) {
-  if not holds { panic("expected that {rule}") }
 }
 
 fn main() {

@@ -2,6 +2,7 @@
 // entries, which take about 5 MB. test/memory.sh releases this and runs it.
 import unix { Process }
 import withdrawable { Entry, Registry }
+import ./checks { insist }
 
 type Menu = Registry<Text, Text, Text>
 
@@ -29,10 +30,6 @@ fn move_by_replacing(edit menu: Menu, keys: [Text], visitors: [Text]) {
 
 fn shows(menu: Menu, key: Str, value: Str, hidden_count: Int) -> Bool {
   menu.get(key) == value and menu.hidden(key).size == hidden_count
-}
-
-fn insist(holds: Bool, rule: Str) {
-  if not holds { panic("expected that {rule}") }
 }
 
 fn main() {

@@ -27,7 +27,7 @@ import ./stack {
 pub type Contender<Owner, Value> = stack.Contender<Owner, Value>
 
 // One of the keyed values in a bundle. An exclusive entry claims its key, so that no other owner
-// can offer a value for it until this one is withdrawn.
+// can offer a value for it until this one is withdrawn, or drops the claim by a replacement.
 pub data Entry<K, Value> { key: K, value: Value, priority: Int = 0, is_exclusive: Bool = false }
 
 // Why a bundle was refused.

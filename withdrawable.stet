@@ -15,12 +15,11 @@ must only panic explicitly
 
 import ./roster { Roster }
 import ./stack {
-  Handover, Stack, arriving_keeps_order, arriving_moves_nobody, can_place, changes_value,
-  handover_shows_change, has_distinct_owners, is_in_order, is_marked, latest_is_placed,
-  leaving_keeps_marks, leaving_keeps_order, places_held, placing_adds, shown, shows_change,
-  shows_replacement, single_places_are_distinct, suspending_keeps_order, suspending_one_more,
-  winning_place, with_all_suspended, with_latest, with_placed, with_suspended,
-  withdrawing_keeps_order, without,
+  Handover, Stack, arriving_keeps_order, can_place, changes_value, handover_shows_change,
+  has_distinct_owners, is_in_order, is_marked, latest_is_placed, leaving_keeps_marks,
+  leaving_keeps_order, places_held, placing_adds, shown, shows_change, shows_replacement,
+  single_places_are_distinct, suspending_keeps_order, suspending_one_more, winning_place,
+  with_all_suspended, with_latest, with_placed, with_suspended, withdrawing_keeps_order, without,
 }
 
 // One owner's value for a key.

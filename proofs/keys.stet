@@ -78,7 +78,6 @@ proof fn meeting_next_wanted<K: Equal>(done: [K], keys: [K], at: Int, is_wanted:
   )
 
   prove identical(done + keys[..at + 1], done + keys[..at] + [keys[at]])
-  filter_join(done + keys[..at], [keys[at]], is_wanted)
 }
 
 proof fn meeting_more<K: Equal>(done: [K], keys: [K]) {

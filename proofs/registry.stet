@@ -14,7 +14,6 @@ proof fn newcomer_can_be_placed<Owner: Key + Copy + Owned, K: Key + Copy + Owned
     can_place(before.owner_order() + [owner], before.ranking(key), owner, true)
   } by {
     arriving_keeps_order(before.owner_order(), before.ranking(key), owner)
-    arriving_moves_nobody(before.owner_order(), owner)
   }
 }
 

@@ -15,8 +15,10 @@ proof fn neighbors_fix_place<Owner: Equal, Value>(
 
   claim is_place_for(ranking, placed, order, at)
 
-  unfold is_in_order(order, ranking)
+  // Those further up outrank the upper neighbor.
   prove every i in 0..at - 1 { outranks(order, ranking[i], ranking[at - 1]) }
+
+  // The lower neighbor outranks those further down.
   prove every i in at + 1..ranking.size { outranks(order, ranking[at], ranking[i]) }
 }
 

@@ -15,53 +15,106 @@ inline fn locate<Owner: Key + Owned, K: Key, Value: Equal + Owned>(
   (slot, place)
 }
 
+// Adds each entry of the latest owner to its key's stack. Returns the bundle's keys, and then those
+// of them whose visible value changed.
+//
+// This stays apart from `put_entries`, which is slower. Nor can the two share a loop under a flag.
+// A program that says `must not panic` would then need that one's proofs even if it never replaced
+// a bundle, and they give up on some values, such as stored functions. slow/no_panic.sh tests this.
+fn add_entries<Owner: Key + Copy + Owned, K: Key + Copy + Owned, Value: Equal + Owned>(
+  edit stacks: Map<K, Stack<Owner, Value>>,
+  owner: Owner,
+  take bundle: List<Entry<K, Value>>,
+) -> (List<K>, List<K>) {
+  proved require has_distinct_keys(bundle) and has_no_empty_stack(stacks)
+  proved require every entry in bundle { has_room_for(ranking_in(stacks, entry.key), entry) }
+  proved require every key: K {
+    places_held(ranking_in(stacks, key), owner) == 0 and respects_claims(ranking_in(stacks, key))
+  }
+
+  claim never panics
+  claim identical(result.0, keys_in(old bundle)) and has_no_repeats(result.0)
+  claim lists_changes_in(result.1, old stacks, stacks)
+  claim has_no_empty_stack(stacks)
+  claim has_no_repeats(result.1) and keeps_order(result.1, result.0)
+  claim every key: K { respects_claims(ranking_in(stacks, key)) }
+  claim every key: K {
+    identical(
+      ranking_in(stacks, key),
+      with_bundle(ranking_in(old stacks, key), key, owner, old bundle),
+    )
+  }
+
+  var keys = List<K>(), changed = List<K>()
+  for at, entry in take bundle {
+    invariant lists_changes_in(changed, old stacks, stacks)
+    invariant has_no_empty_stack(stacks)
+    invariant has_no_repeats(changed) and keeps_order(changed, keys)
+    invariant has_no_repeats(keys)
+    invariant every key: K { respects_claims(ranking_in(stacks, key)) }
+    invariant identical(keys, (old bundle)[..at].map(done => done.key))
+    invariant every key: K {
+      identical(
+        ranking_in(stacks, key),
+        with_bundle(ranking_in(old stacks, key), key, owner, (old bundle)[..at]),
+      )
+    }
+
+    Entry { key, value, priority, is_exclusive } = take entry
+    prove not keys.has(key)
+    proof next_key_keeps_order(changed, keys, key)
+    contender = Contender { owner, value, priority, is_exclusive }
+    prove identical(ranking_in(stacks, key), ranking_in(old stacks, key))
+    proof room_respects_claims(ranking_in(old stacks, key), (old bundle)[at], owner)
+    spec before = stacks
+    if stacks.get_or_insert(key, Stack()).add(contender) { changed.push(key) }
+    prove differ_only_at(before, stacks, key)
+    keys.push(key)
+  }
+
+  (keys, changed)
+}
+
 // Puts each of an owner's entries in its key's stack, in place of any that the owner had there.
-// Returns the bundle's keys, and then those of them whose visible value changed.
-inline fn put_entries<Owner: Key + Copy + Owned, K: Key + Copy + Owned, Value: Equal + Owned>(
+// Returns the keys whose visible value changed.
+fn put_entries<Owner: Key + Copy + Owned, K: Key + Copy + Owned, Value: Equal + Owned>(
   edit stacks: Map<K, Stack<Owner, Value>>,
   roster: Roster<Owner>,
   owner: Owner,
   status: Status,
   take bundle: List<Entry<K, Value>>,
-  is_newcomer: Bool,
-) -> (List<K>, List<K>) {
+) -> List<K> {
   proved require has_distinct_keys(bundle) and has_no_empty_stack(stacks)
-  proved require every key: K {
-    can_place(roster.order(), ranking_in(stacks, key), owner, is_newcomer)
-  }
+  proved require every key: K { can_place(roster.order(), ranking_in(stacks, key), owner) }
 
-  spec all = keys_in(old bundle)
+  spec keys = keys_in(old bundle)
 
   claim never panics
-  claim identical(result.0, all)
-  claim lists_replacements_in(result.1, owner, all, old stacks, stacks)
+  claim lists_replacements_in(result, owner, keys, old stacks, stacks)
   claim has_no_empty_stack(stacks)
-  claim has_no_repeats(result.1) and keeps_order(result.1, all)
-  claim has_put(old stacks, stacks, roster.order(), owner, status, old bundle, all)
+  claim has_no_repeats(result) and keeps_order(result, keys)
+  claim has_put(old stacks, stacks, roster.order(), owner, status, old bundle, keys)
 
-  var keys = List<K>(), changed = List<K>()
-  keys.reserve(bundle.size)
+  var changed = List<K>()
   for at, entry in take bundle {
-    invariant identical(keys, all[..at])
-    invariant lists_replacements_in(changed, owner, all[..at], old stacks, stacks)
+    invariant lists_replacements_in(changed, owner, keys[..at], old stacks, stacks)
     invariant has_no_empty_stack(stacks)
-    invariant has_no_repeats(changed) and keeps_order(changed, all[..at])
-    invariant has_put(old stacks, stacks, roster.order(), owner, status, old bundle, all[..at])
+    invariant has_no_repeats(changed) and keeps_order(changed, keys[..at])
+    invariant has_put(old stacks, stacks, roster.order(), owner, status, old bundle, keys[..at])
 
     Entry { key, value, priority, is_exclusive } = take entry
-    prove not all[..at].has(key) and identical(all[..at + 1], all[..at] + [key])
-    proof next_key_keeps_order(changed, all[..at], key)
+    prove not keys[..at].has(key) and identical(keys[..at + 1], keys[..at] + [key])
+    proof next_key_keeps_order(changed, keys[..at], key)
     prove identical(ranking_in(stacks, key), ranking_in(old stacks, key))
     is_suspended = status == :suspended
     contender = Contender { owner, value, priority, is_exclusive, is_suspended }
     prove identical(offer_in(old bundle, key, owner, status), some(contender))
     spec before = stacks
-    if stacks.get_or_insert(key, Stack()).put(contender, roster, is_newcomer) { changed.push(key) }
-    prove differ_only_at(before, stacks, all[at])
-    keys.push(key)
+    if stacks.get_or_insert(key, Stack()).put(contender, roster) { changed.push(key) }
+    prove differ_only_at(before, stacks, keys[at])
   }
 
-  (keys, changed)
+  changed
 }
 
 // Takes an owner out of the stacks of these keys. Returns those whose visible value changed.

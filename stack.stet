@@ -42,20 +42,32 @@ pub fn Stack.hidden<Owner: Copy, Value: Copy>(self) -> List<Contender<Owner, Val
   @contenders[..at] + @contenders[at + 1..]
 }
 
+// Adds the latest contender, ahead of any that have the same priority. Returns whether the visible
+// value changed. `put` would do the same more slowly, since it searches for the owner's old
+// contender, and looks up each tie in the roster.
+pub fn Stack.add(edit self, take contender: Contender<Owner, Value>) -> Bool {
+  require not contender.is_suspended
+
+  claim identical(@contenders, with_latest(old @contenders, old contender))
+  claim if places_held(old @contenders, old contender.owner) == 0 {
+    result == shows_change(old @contenders, @contenders)
+  }
+
+  at = @contenders.partition_point(other => other.priority > contender.priority)
+  proof splits_at(@contenders, at, contender.priority)
+  @contenders.insert(at, contender)
+  @makes_a_difference(at)
+}
+
 // Adds a contender in place of any that its owner has here. The roster breaks its ties. Returns
 // whether the visible value changed. If this were `pub`, each importer's release would prove its
 // `proved require` again.
-//
-// `is_newcomer` is only for speed. An owner that is just registering has no contender to replace,
-// and wins every tie, so it needs neither the search nor the roster. This is inline, and so is
-// `put_entries`, so that the flag costs nothing.
-internal inline fn Stack.put<Owner: Copy, Value>(
+internal fn Stack.put<Owner: Copy, Value>(
   edit self,
   take contender: Contender<Owner, Value>,
   roster: Roster<Owner>,
-  is_newcomer: Bool,
 ) -> Bool {
-  proved require can_place(roster.order(), @contenders, contender.owner, is_newcomer)
+  proved require can_place(roster.order(), @contenders, contender.owner)
 
   spec owner = old contender.owner
   spec others = without(old @contenders, owner)
@@ -68,7 +80,7 @@ internal inline fn Stack.put<Owner: Copy, Value>(
   // A winner that is replaced leaves the stack, so no handover can name it, and it's held here to
   // be compared. Leaving it in place until then would make a full list grow.
   var old_winner: Contender<Owner, Value>? = none
-  if not is_newcomer and @position(contender.owner) is some(place) {
+  if @position(contender.owner) is some(place) {
     proof leaving_removes_place(@contenders, place)
     was_winning = find_active(@contenders) == place
     replaced = @contenders.remove(place)
@@ -77,7 +89,7 @@ internal inline fn Stack.put<Owner: Copy, Value>(
 
   prove identical(@contenders, others)
   proof leaving_keeps_order(roster.order(), old @contenders, owner)
-  at = @place_for(contender, roster, is_newcomer)
+  at = @place_for(contender, roster)
   proof placed_at(others, contender, roster.order(), at)
   @contenders.insert(at, contender)
   if old_winner is some(was) { differs(@winner(), was) } else { @makes_a_difference(at) }
@@ -88,23 +100,18 @@ inline fn Stack.place_for<Owner: Copy, Value>(
   self,
   contender: Contender<Owner, Value>,
   roster: Roster<Owner>,
-  is_newcomer: Bool,
 ) -> Int {
-  proved require can_place(roster.order(), @contenders, contender.owner, is_newcomer)
+  proved require can_place(roster.order(), @contenders, contender.owner)
 
   claim never panics
   claim is_place_for(@contenders, contender, roster.order(), result)
 
   proof unfold is_in_order(roster.order(), @contenders)
-  at = @contenders.partition_point(other => if other.priority == contender.priority {
-    not is_newcomer and roster.is_later(other.owner, contender.owner)
+  @contenders.partition_point(other => if other.priority == contender.priority {
+    roster.is_later(other.owner, contender.owner)
   } else {
     other.priority > contender.priority
   })
-
-  // This keeps the search short for an importer's own types.
-  proof neighbors_fix_place(@contenders, contender, roster.order(), at)
-  at
 }
 
 // Returns none if the owner doesn't contend for this key. It's inline so that a caller knows the

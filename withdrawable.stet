@@ -136,11 +136,23 @@ pub fn Registry.register(
   if @registrations.has(owner) { fail :already_registered }
   if @refusal(owner, bundle) is some(refusal) { fail refusal }
 
+  prove every entry in bundle { has_room_for(@ranking(entry.key), entry) }
+  (keys, changed) = add_entries(edit @stacks, owner, bundle)
+  prove every key: K { keys.count_of(key) == entries_for(old bundle, key) }
+  prove every key: K {
+    is_in_order((old self).owner_order() + [owner], ranking_in(@stacks, key))
+  } by {
+    registering_keeps_order(
+      (old self).owner_order(),
+      (old self).ranking(key),
+      key,
+      owner,
+      old bundle,
+    )
+  }
+
+  proof registering_keeps_marks(old self, @stacks, owner, old bundle)
   @roster.add(owner)
-  proof distinct_keys_occur_once(bundle)
-  proof newcomer_can_be_placed(old self, owner)
-  (keys, changed) = put_entries(edit @stacks, @roster, owner, :active, bundle, is_newcomer: true)
-  proof registering_keeps_claims(old self, @stacks, owner, old bundle)
   @registrations.put(owner, Registration { keys, status: :active })
   changed
 }
@@ -172,20 +184,17 @@ pub fn Registry.replace(edit self, owner: Owner, take bundle: List<Entry<K, Valu
   if @refusal(owner, bundle) is some(refusal) { fail refusal }
 
   status = registration.status
-  proof distinct_keys_occur_once(bundle)
-  prove every key: K {
-    can_place(@roster.order(), ranking_in(@stacks, key), owner, false)
-  }
-
-  var (keys, changed) =
-    put_entries(edit @stacks, @roster, owner, status, bundle, is_newcomer: false)
-
+  keys = bundle.map(entry => entry.key)
   kept = Set.of(keys)
   dropped = registration.keys.filter(key => not kept.has(key))
-  prove identical(dropped, missing_from(keys, (old self).keys_of(owner))) by {
+
+  prove identical(dropped, missing_from(keys, @keys_of(owner))) by {
     filter_same(registration.keys, key => not kept.has(key), key => not keys.has(key))
   }
 
+  proof distinct_keys_occur_once(bundle)
+  prove every key: K { can_place(@roster.order(), ranking_in(@stacks, key), owner) }
+  var changed = put_entries(edit @stacks, @roster, owner, status, bundle)
   spec halfway = @stacks
   proof dropped_are_still_held(old self, halfway, owner, status, old bundle)
   uncovered = remove_entries(edit @stacks, owner, dropped)

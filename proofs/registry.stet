@@ -4,47 +4,56 @@
 // each.
 part of withdrawable
 
-proof fn newcomer_can_be_placed<Owner: Key + Copy + Owned, K: Key + Copy + Owned, Value: Equal + Owned>(
-  before: Registry<Owner, K, Value>,
+// An entry that there is room for shares its key with no exclusive claim.
+proof fn room_respects_claims<Owner: Equal, K, Value>(
+  ranking: [Contender<Owner, Value>],
+  entry: Entry<K, Value>,
   owner: Owner,
 ) {
-  require before.status(owner) is none
+  require has_room_for(ranking, entry)
 
-  claim every key: K {
-    can_place(before.owner_order() + [owner], before.ranking(key), owner, true)
-  } by {
-    arriving_keeps_order(before.owner_order(), before.ranking(key), owner)
+  spec latest = Contender {
+    owner,
+    value: entry.value,
+    priority: entry.priority,
+    is_exclusive: entry.is_exclusive,
+  }
+
+  claim respects_claims(with_latest(ranking, latest))
+}
+
+proof fn registering_keeps_order<Owner: Equal, K: Equal, Value>(
+  order: [Owner],
+  ranking: [Contender<Owner, Value>],
+  key: K,
+  owner: Owner,
+  bundle: [Entry<K, Value>],
+) {
+  require is_in_order(order, ranking) and not order.has(owner) and places_held(ranking, owner) == 0
+
+  claim is_in_order(order + [owner], with_bundle(ranking, key, owner, bundle))
+
+  arriving_keeps_order(order, ranking, owner)
+  if offer_in(bundle, key, owner, :active) is some(latest) {
+    latest_is_placed(order, ranking, latest)
+    placing_adds(ranking, latest, order + [owner])
   }
 }
 
-// Putting in a newcomer's entries makes it the latest contender for each of their keys.
-proof fn registering_keeps_claims<Owner: Key + Copy + Owned, K: Key + Copy + Owned, Value: Equal + Owned>(
+proof fn registering_keeps_marks<Owner: Key + Copy + Owned, K: Key + Copy + Owned, Value: Equal + Owned>(
   before: Registry<Owner, K, Value>,
   after: Map<K, Stack<Owner, Value>>,
   owner: Owner,
   bundle: [Entry<K, Value>],
 ) {
-  spec order = before.owner_order() + [owner]
-
-  require before.accepts(owner, bundle)
-  require has_put(before.stacks, after, order, owner, :active, bundle, keys_in(bundle))
-
-  claim every key: K {
+  require before.status(owner) is none
+  require every key: K {
     identical(ranking_in(after, key), with_bundle(before.ranking(key), key, owner, bundle))
-      and is_in_order(order, ranking_in(after, key))
-      and respects_claims(ranking_in(after, key))
-      and shows_change(before.ranking(key), ranking_in(after, key))
-        == (keys_in(bundle).has(key)
-          and shows_replacement(before.ranking(key), ranking_in(after, key), owner))
-  } by {
-    registering_one_key(before, owner, bundle, key, owner)
   }
 
   claim every other: Owner {
     every key: K {
-      places_held(ranking_in(after, key), other)
-          == (if other == owner { keys_in(bundle) } else { before.keys_of(other) }).count_of(key)
-        and is_marked(ranking_in(after, key), other, before.status(other) == :suspended)
+      is_marked(ranking_in(after, key), other, before.status(other) == :suspended)
     }
   } by {
     registering_one_key(before, owner, bundle, key, other)
@@ -58,37 +67,17 @@ proof fn registering_one_key<Owner: Key + Copy + Owned, K: Key + Copy + Owned, V
   key: K,
   other: Owner,
 ) {
-  require before.accepts(owner, bundle)
+  require before.status(owner) is none
 
-  spec order = before.owner_order() + [owner]
-  spec was = before.ranking(key)
-  spec ranking = with_bundle(was, key, owner, bundle)
+  spec ranking = with_bundle(before.ranking(key), key, owner, bundle)
 
-  claim identical(
-    ranking,
-    if keys_in(bundle).has(key) {
-      with_offer(was, owner, offer_in(bundle, key, owner, :active), order)
-    } else {
-      was
-    },
-  )
-  claim is_in_order(order, ranking) and respects_claims(ranking)
-  claim shows_change(was, ranking)
-    == (keys_in(bundle).has(key) and shows_replacement(was, ranking, owner))
-  claim places_held(ranking, other)
-    == (if other == owner { keys_in(bundle) } else { before.keys_of(other) }).count_of(key)
   claim is_marked(ranking, other, before.status(other) == :suspended)
 
-  distinct_keys_occur_once(bundle)
-  arriving_keeps_order(before.owner_order(), was, owner)
-  prove places_held(was, owner) == 0
-  prove is_marked(was, other, before.status(other) == :suspended)
-  if offer_in(bundle, key, owner, :active) is some(latest) {
-    prove keys_in(bundle).count_of(key) == 1
-    latest_is_placed(before.owner_order(), was, latest)
-    placing_adds(was, latest, order)
+  prove is_marked(before.ranking(key), other, before.status(other) == :suspended)
+  if before.status(other) == :suspended {
+    prove is_marked(ranking, other, true)
   } else {
-    prove keys_in(bundle).count_of(key) == 0
+    prove is_marked(ranking, other, false)
   }
 }
 

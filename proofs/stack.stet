@@ -2,24 +2,16 @@
 // change.
 part of stack
 
-// A place is right for a contender if it's right by the two that stand on either side of it.
-proof fn neighbors_fix_place<Owner: Equal, Value>(
-  ranking: [Contender<Owner, Value>],
-  placed: Contender<Owner, Value>,
-  order: [Owner],
-  at: Int,
-) {
-  require is_in_order(order, ranking) and 0 <= at <= ranking.size
-  require at == 0 or outranks(order, ranking[at - 1], placed)
-  require at == ranking.size or not outranks(order, ranking[at], placed)
+// Splitting a ranking by priority is the same as cutting it where the priorities cross that level.
+proof fn splits_at<Owner, Value>(ranking: [Contender<Owner, Value>], at: Int, priority: Int) {
+  require 0 <= at <= ranking.size
+  require every above in ranking[..at] { above.priority > priority }
+  require every below in ranking[at..] { below.priority <= priority }
 
-  claim is_place_for(ranking, placed, order, at)
+  claim identical(ranking.filter(other => other.priority > priority), ranking[..at])
+  claim identical(ranking.filter(other => other.priority <= priority), ranking[at..])
 
-  // Those further up outrank the upper neighbor.
-  prove every i in 0..at - 1 { outranks(order, ranking[i], ranking[at - 1]) }
-
-  // The lower neighbor outranks those further down.
-  prove every i in at + 1..ranking.size { outranks(order, ranking[at], ranking[i]) }
+  filter_none(ranking[at..], other => other.priority > priority)
 }
 
 pub proof fn placed_at<Owner: Equal, Value>(

@@ -1,5 +1,5 @@
 #!/bin/sh
-# Does as test/no_panic.sh, for other types. Each release proves the package's claims again, and
+# Does as test/no_panic.sh, for other programs. Each release proves the package's claims again, and
 # together they take over a minute, so this is kept out of the gate. Run it from the top of the
 # project, after any change to the code or its proofs.
 . support/importer.sh
@@ -20,7 +20,7 @@ END
 stet release
 expect_printed save open
 
-# With optional owners, the search for the proof of `Stack.place_for` gives up without its lemma.
+# With optional owners, the search for the proof of `Stack.place_for` is close to its limit.
 use_no_panic_program <<'END'
 type Menu = Registry<Text?, (Int, Text), Int?>
 
@@ -31,3 +31,23 @@ END
 
 stet release
 expect_printed '(1, "save")'
+
+# The proofs about `replace` can give up on these values, so the other calls mustn't need them.
+cat > src/main.stet <<'END'
+must not panic
+
+import plugins/withdrawable { Entry, Registry }
+
+fn is_large(size: Int) -> Bool { size > 9 }
+
+fn main() {
+  var filters = Registry<Text, Text, fn(Int) -> Bool>.new()
+  _ = filters.register("core", [Entry { key: "large", value: is_large(_) }])
+  _ = filters.suspend("core")
+  _ = filters.resume("core")
+  for key in filters.withdraw("core") { Console.print(key) }
+}
+END
+
+stet release
+expect_printed large

@@ -74,20 +74,13 @@ pub spec fn with_placed<Owner: Equal, Value>(
   above + [placed] + below
 }
 
-// Whether the order settles where an owner's contender goes. A newcomer has to be the latest owner,
-// and have no contender yet.
+// Whether the order settles where an owner's contender goes.
 pub spec fn can_place<Owner: Equal, Value>(
   order: [Owner],
   ranking: [Contender<Owner, Value>],
   owner: Owner,
-  is_newcomer: Bool,
 ) -> Bool {
-  order.has(owner)
-    and is_in_order(order, ranking)
-    and places_held(ranking, owner) <= 1
-    and if is_newcomer {
-      places_held(ranking, owner) == 0 and position_in(order, owner) == order.size - 1
-    }
+  order.has(owner) and is_in_order(order, ranking) and places_held(ranking, owner) <= 1
 }
 
 // Whether just those above a position outrank a contender.

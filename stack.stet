@@ -183,6 +183,11 @@ pub inline fn Stack.is_changed_by(self, handover: Handover) -> Bool {
 inline fn Stack.makes_a_difference(self, at: Int) -> Bool {
   require 0 <= at < @contenders.size
 
+  claim result
+    == (winning_place(@contenders) == at and shown(@contenders) != shown(@contenders.without(at)))
+
+  // The callers ask this both ways round, and an importer whose values are Maps needs the step.
+  proof equality_goes_both_ways(shown(@contenders), shown(@contenders.without(at)))
   if @contenders[at].is_suspended { return false }
   @handover_from(at) is some(handover) and @is_changed_by(handover)
 }

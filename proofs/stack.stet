@@ -257,3 +257,5 @@ pub proof fn handover_shows_change<Owner: Equal, Value: Equal>(
   claim shows_change(before, after)
     == changes_value(after, winning_place(before), winning_place(after))
 }
+
+proof fn equality_goes_both_ways<Value: Equal>(a: Value?, b: Value?) { claim (a == b) == (b == a) }

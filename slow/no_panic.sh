@@ -32,7 +32,8 @@ END
 stet release
 expect_printed '(1, "save")'
 
-# The proofs about `replace` can give up on these values, so the other calls mustn't need them.
+# The proofs about `replace` can give up on stored functions, so the other calls mustn't need them.
+# Maps are here because it takes a search to show that their `==` goes both ways.
 cat > src/main.stet <<'END'
 must not panic
 
@@ -46,8 +47,12 @@ fn main() {
   _ = filters.suspend("core")
   _ = filters.resume("core")
   for key in filters.withdraw("core") { Console.print(key) }
+
+  var shortcuts = Registry<Text, Int, Map<Text, Int>>.new()
+  _ = shortcuts.register("core", [Entry { key: 1, value: Map() }])
+  for key in shortcuts.withdraw("core") { Console.print("{key}") }
 }
 END
 
 stet release
-expect_printed large
+expect_printed large 1

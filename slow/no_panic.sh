@@ -48,11 +48,11 @@ fn main() {
   _ = filters.resume("core")
   for key in filters.withdraw("core") { Console.print(key) }
 
-  var shortcuts = Registry<Text, Int, Map<Text, Int>>.new()
-  _ = shortcuts.register("core", [Entry { key: 1, value: Map() }])
-  for key in shortcuts.withdraw("core") { Console.print("{key}") }
+  var shortcuts = Registry<Text, Text, Map<Text, Int>>.new()
+  _ = shortcuts.register("core", [Entry { key: "keys", value: Map() }])
+  for key in shortcuts.withdraw("core") { Console.print(key) }
 }
 END
 
 stet release
-expect_printed large 1
+expect_printed large keys
